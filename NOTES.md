@@ -1,0 +1,20 @@
+# Notes
+
+## Open questions
+- **Is a flip worse than a tool change?** SPEC.md ranks "by flips and tool changes" and gives no
+  weights. Here fewer flips always wins, and tool changes break a tie. Two solutions then share a
+  rank exactly when both counts are equal.
+- **What is a flip?** Here it's any change in how the sheet faces from one step to the next: the
+  other side up, the other end in the machine, or both at once. Each counts as one.
+- **Who makes the parts?** SPEC.md names no instructor, so the service invents them.
+
+## Rules that must always hold
+1. I'm never given a part that can't be made: the service has checked a sequence for each one.
+2. A bend fails if the sheet hits a tool or itself at any checked angle, and passes if it doesn't.
+3. Only a sequence that makes the whole part gets a rank, and its flips and tool changes are
+   counted by the service.
+4. Equal counts share a rank, and a better solution always ranks ahead of a worse one.
+5. I never lose my best solution of the day, to a worse try of mine or to anyone else.
+6. Nobody gets a head start: no part shows before its morning, and nobody sees the shop's sequence
+   or another player's while the ranking is open.
+7. A part never changes once it's published, and nothing joins a day's ranking after it closes.
