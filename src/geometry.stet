@@ -1,0 +1,75 @@
+// Plane geometry in whole micrometers. Nothing here rounds differently from one machine to the
+// next, so a sequence that passes once always does.
+
+pub const microns_per_mm = 1_000
+
+// Two meters either way holds the machine and the longest sheet.
+pub type Microns = Int where -2_000_000 <= it <= 2_000_000
+
+pub data Point { x: Microns, y: Microns }
+pub data Segment { from: Point, to: Point }
+
+// What `sine` and `cosine` return for 1.
+pub const trig_scale = 1_000_000
+
+type Ratio = Int where -trig_scale <= it <= trig_scale
+
+// Directions are in half degrees, since each side of a bend swings through half of its angle.
+const quarter_turn = 180
+const sines: List<Ratio> = List.filled_by(4 * quarter_turn, rounded_sine)
+
+fn rounded_sine(half_degrees: Int) -> Ratio {
+  exact = (F64(half_degrees) / 2.0).to_radians().sin() * F64(trig_scale)
+  exact.round().to_int(-trig_scale, trig_scale) else panic("a sine is between -1 and 1")
+}
+
+pub fn sine(half_degrees: Int) -> Ratio { sines[half_degrees.floor_mod(4 * quarter_turn)] }
+
+pub fn cosine(half_degrees: Int) -> Ratio { sine(half_degrees + quarter_turn) }
+
+// The point that's `distance` away, in a direction measured counterclockwise from the x axis.
+pub fn Point.toward(self, half_degrees: Int, distance: Microns) -> Point {
+  Point {
+    x: @x + distance * cosine(half_degrees) / trig_scale,
+    y: @y + distance * sine(half_degrees) / trig_scale,
+  }
+}
+
+fn Point.squared_distance(self, other: Point) -> Int {
+  (@x - other.x) * (@x - other.x) + (@y - other.y) * (@y - other.y)
+}
+
+// The point's distance to the left of the segment's line, times the segment's length.
+fn Segment.offset(self, point: Point) -> Int {
+  (@to.x - @from.x) * (point.y - @from.y) - (@to.y - @from.y) * (point.x - @from.x)
+}
+
+fn Segment.separates(self, a: Point, b: Point) -> Bool { @offset(a).sign() * @offset(b).sign() < 0 }
+
+fn Segment.passes_within(self, gap: Microns, point: Point) -> Bool {
+  squared_length = @from.squared_distance(@to)
+  along = (@to.x - @from.x) * (point.x - @from.x) + (@to.y - @from.y) * (point.y - @from.y)
+  if along <= 0 { return @from.squared_distance(point) < gap * gap }
+  if along >= squared_length { return @to.squared_distance(point) < gap * gap }
+
+  offset = i128(@offset(point))
+  offset * offset < i128(gap * gap) * i128(squared_length)
+}
+
+// Whether the segments cross, or come closer than `gap` anywhere.
+pub fn Segment.is_within(self, gap: Microns, other: Segment) -> Bool {
+  require gap > 0
+
+  // Most pairs are far apart, and this settles them without multiplying.
+  are_apart = min(@from.x, @to.x) - max(other.from.x, other.to.x) >= gap
+    or min(other.from.x, other.to.x) - max(@from.x, @to.x) >= gap
+    or min(@from.y, @to.y) - max(other.from.y, other.to.y) >= gap
+    or min(other.from.y, other.to.y) - max(@from.y, @to.y) >= gap
+  if are_apart { return false }
+
+  (@separates(other.from, other.to) and other.separates(@from, @to))
+    or @passes_within(gap, other.from)
+    or @passes_within(gap, other.to)
+    or other.passes_within(gap, @from)
+    or other.passes_within(gap, @to)
+}

@@ -1,0 +1,68 @@
+fn segment(x1: Microns, y1: Microns, x2: Microns, y2: Microns) -> Segment {
+  Segment { from: Point { x: x1, y: y1 }, to: Point { x: x2, y: y2 } }
+}
+
+test "directions go counterclockwise, in half degrees" {
+  origin = Point { x: 0, y: 0 }
+  expect origin.toward(0, 1_000) == Point { x: 1_000, y: 0 }
+  expect origin.toward(60, 1_000) == Point { x: 866, y: 500 }
+  expect origin.toward(180, 1_000) == Point { x: 0, y: 1_000 }
+  expect origin.toward(-180, 1_000) == Point { x: 0, y: -1_000 }
+  expect origin.toward(1_080, 1_000) == Point { x: -1_000, y: 0 }
+}
+
+test "mirror images round alike" {
+  for direction in 0..720 {
+    expect sine(-direction) == -sine(direction) and cosine(360 - direction) == -cosine(direction)
+  }
+}
+
+test "segments that cross are within any gap, though their ends are far apart" {
+  expect segment(-900, 0, 900, 0).is_within(1, segment(0, -900, 0, 900))
+}
+
+test "segments exactly the gap apart aren't within it" {
+  // Side by side, end to end, an end facing a middle, and corner to corner.
+  other = each(
+    segment(0, 5, 100, 5),
+    segment(105, 0, 200, 0),
+    segment(50, 5, 50, 80),
+    segment(103, 4, 200, 90),
+  )
+
+  expect not segment(0, 0, 100, 0).is_within(5, other)
+  expect segment(0, 0, 100, 0).is_within(6, other)
+}
+
+test "the largest coordinates don't overflow" {
+  rising = segment(-2_000_000, -2_000_000, 2_000_000, 2_000_000)
+  expect not rising.is_within(1_000, segment(-2_000_000, 2_000_000, -1_000, 1_000))
+  expect rising.is_within(1_500, segment(-2_000_000, 2_000_000, -1_000, 1_000))
+}
+
+fn Segment.samples(self) -> List<(F64, F64)> {
+  List.filled_by(101, i => {
+    share = F64(i) / 100.0
+    (F64(@from.x) + share * F64(@to.x - @from.x), F64(@from.y) + share * F64(@to.y - @from.y))
+  })
+}
+
+type Small = Int where -20 <= it <= 20
+type Gap = Int where 1 <= it <= 12
+
+test "agrees with measuring between many points of each segment" (ends: [Small; 8], gap: Gap) {
+  a = segment(ends[0], ends[1], ends[2], ends[3])
+  b = segment(ends[4], ends[5], ends[6], ends[7])
+  var nearest = F64.infinity()
+  others = b.samples()
+  for (x, y) in a.samples() {
+    for (u, v) in others {
+      nearest = min(nearest, ((x - u) * (x - u) + (y - v) * (y - v)).sqrt())
+    }
+  }
+
+  // Samples are under 0.6 apart, so the nearest pair overstates the distance by less than that.
+  if nearest < F64(gap) - 0.001 { expect a.is_within(gap, b) }
+  if nearest > F64(gap) + 0.6 { expect not a.is_within(gap, b) }
+  expect a.is_within(gap, b) == b.is_within(gap, a)
+}
