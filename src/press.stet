@@ -1,0 +1,92 @@
+// Where the sheet lies at one moment of a bend, and what it hits there.
+import ./geometry { Microns, Point, Segment, microns_per_mm }
+import ./machine { Obstacle, Swing, Tool, half_thickness }
+import ./part { Part }
+import ./sequence { Step }
+
+// The sheet rests on the die and the punch rests on the sheet, so touching can't be a hit. It takes
+// an overlap of more than this many micrometers, which is far more than rounding can cause.
+const allowance = 50
+
+const tool_gap = half_thickness - allowance
+const sheet_gap = 2 * half_thickness - allowance
+
+// Flanges are numbered from 1, so bend n joins flanges n and n + 1.
+pub type Collision = with_tool(flange: Int, tool: Tool) | with_itself(flange: Int, other: Int)
+
+// The middle line of the sheet, from its start to its end, once `step` has swung this far. Only the
+// bends of the `earlier` steps have been made, and the others are still flat.
+pub fn profile(part: Part, earlier: [Step], step: Step, swing: Swing) -> List<Point> {
+  require step.bend <= part.bends.size
+
+  // Each side is laid out from the punch as if it lay toward the operator.
+  var points = List.filled(part.flanges.size + 1, machine.bend_point(swing))
+  var direction: Int = swing
+  for at in step.bend..part.flanges.size {
+    direction += upward_turn(part, earlier, step, at)
+    points[at + 1] = points[at].toward(direction, part.flanges[at] * microns_per_mm)
+  }
+
+  direction = swing
+  for at in reverse 1..step.bend + 1 {
+    direction += upward_turn(part, earlier, step, at)
+    points[at - 1] = points[at].toward(direction, part.flanges[at - 1] * microns_per_mm)
+  }
+
+  for at, edit point in points {
+    is_behind = if step.into_machine is :start { at < step.bend } else { at > step.bend }
+    if is_behind { point.x = -point.x }
+  }
+
+  points
+}
+
+// How far an earlier step has turned the sheet at `bend`, in half degrees toward the punch's side.
+fn upward_turn(part: Part, earlier: [Step], step: Step, bend: Int) -> Int {
+  if not earlier.any(it => it.bend == bend) { return 0 }
+  2 * part.bends[bend - 1] * if step.up is :top { 1 } else { -1 }
+}
+
+// Everything that the sheet hits, once `step` has swung this far.
+pub fn collisions_at(part: Part, earlier: [Step], step: Step, swing: Swing) -> List<Collision> {
+  require step.bend <= part.bends.size
+
+  collisions(profile(part, earlier, step, swing), machine.obstacles(step.punch, swing))
+}
+
+fn collisions(sheet: [Point], obstacles: [Obstacle]) -> List<Collision> {
+  var found = List<Collision>()
+  for flange in 1..sheet.size {
+    for obstacle in obstacles {
+      if hits_tool(sheet, flange, obstacle) { found.push(:with_tool(flange, obstacle.tool)) }
+    }
+
+    // The next flange is joined to this one, so it's left out.
+    for other in flange + 2..sheet.size {
+      if hits_flange(sheet, flange, other) { found.push(:with_itself(flange, other)) }
+    }
+  }
+
+  found
+}
+
+pub fn flange_line(sheet: [Point], flange: Int) -> Segment {
+  Segment { from: sheet[flange - 1], to: sheet[flange] }
+}
+
+// The sheet is in one piece and its bend is outside every tool, so it can't get inside one without
+// crossing the outline.
+fn hits_tool(sheet: [Point], flange: Int, obstacle: Obstacle) -> Bool {
+  line = flange_line(sheet, flange)
+  outline = obstacle.outline
+  for at, corner in outline {
+    previous = outline[if at == 0 { outline.size - 1 } else { at - 1 }]
+    if line.is_within(tool_gap, Segment { from: previous, to: corner }) { return true }
+  }
+
+  false
+}
+
+fn hits_flange(sheet: [Point], flange: Int, other: Int) -> Bool {
+  flange_line(sheet, flange).is_within(sheet_gap, flange_line(sheet, other))
+}
