@@ -15,3 +15,25 @@ pub SheetEnd is Json
 // `up` is the face that the punch pushes on, and `into_machine` is the end of the sheet that's
 // behind the punch, away from the operator.
 pub data Step is Json { bend: BendNumber, up: Face, into_machine: SheetEnd, punch: Punch }
+
+// The first step's facing and punch are free, and so are in neither count.
+pub data Score is Json { flips: Size, tool_changes: Size }
+
+// The lesser score is the better one, so flips count before tool changes.
+pub Score is Ordered
+
+// The score once `next` has been added to a sequence that ends with `last`.
+pub fn Score.plus(self, last: Step, next: Step) -> Score {
+  is_flip = next.up != last.up or next.into_machine != last.into_machine
+  Score {
+    flips: @flips + if is_flip { 1 } else { 0 },
+    tool_changes: @tool_changes + if next.punch != last.punch { 1 } else { 0 },
+  }
+}
+
+pub fn score(steps: [Step]) -> Score {
+  var total = Score { flips: 0, tool_changes: 0 }
+  for at in 1..steps.size { total = total.plus(steps[at - 1], steps[at]) }
+
+  total
+}

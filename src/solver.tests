@@ -1,0 +1,63 @@
+import random
+import ./part { Angle, Length }
+import ./samples { deep_channel, zed }
+import ./sequence { Face }
+
+test "a channel needs only the gooseneck, and a zed needs one flip" {
+  channel = propose(deep_channel()) else panic("a channel can be made")
+  expect channel.steps.all(it => it.punch is :gooseneck) and channel.open_orders == 2
+  expect sequence.score(channel.steps) == Score { flips: 0, tool_changes: 0 }
+
+  steps = (propose(zed()) else panic("a zed can be made")).steps
+  expect sequence.score(steps) == Score { flips: 1, tool_changes: 0 }
+}
+
+test "a closed box can't be made" {
+  expect propose(Part { flanges: [60, 60, 60, 60], bends: [90, 90, 90] }) is none
+}
+
+// Every sequence that the judge passes, found by trying each step after each start.
+fn all_solutions(part: Part, start: [Step]) -> List<List<Step>> {
+  if start.size == part.bends.size { return [copy start] }
+
+  var found = List<List<Step>>()
+  for bend in 1..=part.bends.size {
+    for up in Face.all {
+      for into_machine in SheetEnd.all {
+        for punch in Punch.all {
+          step = Step { bend, up, into_machine, punch }
+          if judge.find_fault(part, start, step) is none {
+            found.append(all_solutions(part, start + [step]))
+          }
+        }
+      }
+    }
+  }
+
+  found
+}
+
+test "agrees with trying every sequence" {
+  set_time_limit(120s)
+  var rng = random.new(1), compared = 0
+  angles: List<Angle> = [-135, -90, -90, -45, 60, 90, 90, 120]
+  for _ in 0..40 {
+    part = Part {
+      flanges: List.filled_by<Length>(4, _ => rng.between(20, 100)),
+      bends: List.filled_by(3, _ => angles[rng.below(angles.size)]),
+    }
+
+    solutions = all_solutions(part, [])
+    proposal = propose(part) else {
+      expect solutions.is_empty()
+      continue
+    }
+
+    orders = Set.of(solutions.map(steps => steps.map(it => it.bend)))
+    expect proposal.open_orders >= orders.size
+    expect solutions.all(steps => sequence.score(proposal.steps) <= sequence.score(steps))
+    if solutions.has(proposal.steps) { compared += 1 }
+  }
+
+  expect compared >= 25
+}
