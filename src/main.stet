@@ -3,7 +3,8 @@
 import cores
 import settings
 import system
-import time
+import tzdata
+import zone { Zone }
 import server/auth
 import server/config
 import server/http
@@ -11,13 +12,14 @@ import server/members
 import server/rules
 import server/saved_state
 import ./accounts
-import ./part { Part }
 import ./part_routes
+import ./publishing
 import ./state { database }
 
 fn add_routes(edit router: http.Router<Text>) {
   accounts.add_routes(edit router)
   part_routes.add_routes(edit router)
+  publishing.add_jobs(edit router)
   router.health("/healthz", () => true)
 }
 
@@ -25,23 +27,24 @@ fn sign_in(request: http.SignInRequest) -> auth.SignIn<Text> {
   members.identify_caller(request, database.members())
 }
 
-// HOSTS lists the names that the server answers to, and DATA is the folder for its data.
+// HOSTS lists the names that the server answers to, DATA is the folder for its data, and SHOP_ZONE
+// says when it's morning.
 fn main() {
   system.private_file_modes()  // so that this machine's other users can't read what it saves
   host = settings.host("HOST") else "127.0.0.1"
   port = settings.port("PORT") else 8080
+  shop_zone = settings.parsed("SHOP_ZONE", tzdata.load, "a time zone, such as Europe/Berlin")
+    else Zone.new_utc()
 
   http_config = http.Config { max_body: 65_536, logged_params: ["day"] }
 
   // Check the settings first, since opening the data may upgrade it, and that can't be undone.
   http_config.validate(host)
-  with saved_state.Store = database.open() {
-    // Until parts are generated, each day's is the same channel.
-    database.change(rules.no_caller(), (state, tx) => {
-      today = time.date(tx.now)
-      channel = Part { flanges: [30, 60, 30], bends: [90, 90] }
-      if not state.puzzles.has(today) { state.puzzles.insert(today, channel) }
-    })
+  with saved_state.Store = database.open(), settings.Given = settings.give(shop_zone) {
+    // If this fails, as on a full disk, what's stored can still be served. A job tries again.
+    database.change(rules.no_caller(), publishing.prepare) catch e {
+      Log.line("couldn't prepare puzzles: {e}")
+    }
 
     // Up to four cores serve requests. They share what's provided above, and each has its own
     // copy of anything that's created inside this call.

@@ -1,0 +1,65 @@
+// Has a puzzle ready for each morning, and closes it the next.
+import random
+import settings
+import time { Date, TimeOfDay }
+import zone { LocalTime, Zone }
+import server/http
+import server/jobs
+import server/saved_state { Tx }
+import ./designer { BendCount }
+import ./puzzle { Puzzle }
+import ./state { State, database }
+
+const opening_time = TimeOfDay { hour: 6, minute: 0, second: 0, ms: 0 }
+
+pub fn add_jobs(edit router: http.Router<Text>) {
+  router.background(() => jobs.every(database, "prepare puzzles", 1h, prepare))
+  router.background(() => jobs.when_due(database, s => s.puzzles.times(it => it.closes), close))
+}
+
+// Adds today's puzzle and tomorrow's, if they're missing. With tomorrow's ready, there's no gap in
+// the morning, and a day to get over a failure.
+pub fn prepare(edit state: State, edit tx: Tx) {
+  shop_zone = settings.Given<Zone>.get()
+  today = shop_day(shop_zone, tx.now)
+  for day in [today, day_after(today)] {
+    if state.puzzles.has(day) { continue }
+
+    // A seed that came from the date would let anyone work out tomorrow's part.
+    var rng = random.new(Random.bytes(8).load_le64(0))
+    design = designer.design(edit rng, bend_count(day))
+    puzzle = Puzzle(design, morning(shop_zone, day), morning(shop_zone, day_after(day)))
+    state.puzzles.insert(day, puzzle)
+  }
+}
+
+fn close(edit state: State, edit _tx: Tx, day: Date) {
+  puzzle = state.puzzles.get(day) else panic("a row that's due is there")
+  state.puzzles.put(day, puzzle.closed())
+}
+
+// Parts get harder through the week.
+fn bend_count(day: Date) -> BendCount {
+  match day.weekday() {
+    1 | 2 => 4
+    3 | 4 => 5
+    else => 6
+  }
+}
+
+fn morning(shop_zone: Zone, day: Date) -> Moment {
+  match shop_zone.to_moment(LocalTime { date: day, time: opening_time }) {
+    :unique(moment) | :ambiguous(moment, _) | :skipped(_, moment) => moment
+  }
+}
+
+// The day whose morning was the latest.
+fn shop_day(shop_zone: Zone, now: Moment) -> Date {
+  date = shop_zone.to_local(now).date
+  if now >= morning(shop_zone, date) { return date }
+  date.plus_days(-1) else panic("the clock is past the year 0")
+}
+
+fn day_after(day: Date) -> Date {
+  day.plus_days(1) else panic("the clock is before the year 9999")
+}

@@ -1,0 +1,40 @@
+// One day's puzzle. The shop's solution is private to this module, so that no route can show it
+// early.
+import server/store
+import ./designer { Design }
+import ./judge
+import ./part { Part }
+import ./sequence { Score, Step }
+
+// `is_closed` is saved when `closes` has passed, so that a clock that's set back can't reopen a
+// puzzle whose solution is out.
+pub type Puzzle {
+  pub readonly part: Part,
+  solution: List<Step>,
+  pub readonly opens: Moment,
+  pub readonly closes: Moment,
+  pub readonly is_closed: Bool = false,
+}
+
+pub Puzzle is store.Row, Equal
+
+pub fn Puzzle.new(design: Design, opens: Moment, closes: Moment) -> Puzzle {
+  Puzzle { part: design.part, solution: design.solution, opens, closes }
+}
+
+pub fn Puzzle.closed(self) -> Puzzle { Puzzle { ..self, is_closed: true } }
+
+pub fn Puzzle.has_checked_solution(self) -> Bool { judge.verdict(@part, @solution) is :formed }
+
+// A puzzle is saved a day ahead, and is hidden until its morning.
+pub fn Puzzle.is_published(self, now: Moment) -> Bool { @is_closed or now >= @opens }
+
+// Whether its ranking takes solutions.
+pub fn Puzzle.is_open(self, now: Moment) -> Bool { not @is_closed and @opens <= now < @closes }
+
+// The best score that's possible.
+pub fn Puzzle.par(self) -> Score { sequence.score(@solution) }
+
+pub fn Puzzle.revealed_solution(self) -> List<Step>? {
+  if @is_closed { @solution } else { none }
+}

@@ -1,0 +1,53 @@
+// These tests break each rule in `State.rules` on purpose. The routes never do, so nothing else
+// would notice if a rule were weakened or removed.
+import ./designer { Design }
+import ./samples { deep_channel, step, zed }
+import ./sequence { Step }
+
+const opens = Moment.from_ms(1_000_000)
+const closes = opens + 24h
+
+fn day(number: Int) -> Date { Date.of(2027, 3, number) else panic("that's a date") }
+
+fn zed_puzzle(solution: [Step] = [step(1), step(2, :bottom)]) -> Puzzle {
+  Puzzle(Design { part: zed(), solution }, opens, closes)
+}
+
+// The first day's puzzle is open, and the second's has been closed.
+fn two_days() -> State {
+  var state = State {}
+  state.puzzles.insert(day(1), zed_puzzle())
+  state.puzzles.insert(day(2), zed_puzzle().closed())
+  state
+}
+
+fn is_allowed(user_id: Str, now: Moment, make_edit: fn(edit State)) -> Bool {
+  before = two_days()
+  var after = copy before, tx = saved_state.fake_tx(user_id, now)
+  make_edit(edit after)
+  saved_state.run_rules(before, after, edit tx)
+  tx.broken_rule is none
+}
+
+test "a part is saved only with a sequence that makes it" {
+  expect is_allowed("", opens, state => state.puzzles.insert(day(3), zed_puzzle()))
+  expect not is_allowed("", opens, state => state.puzzles.insert(day(3), zed_puzzle([step(1)])))
+
+  striking = Puzzle(Design { part: deep_channel(), solution: [step(1), step(2)] }, opens, closes)
+  expect not is_allowed("", opens, state => state.puzzles.insert(day(3), striking))
+}
+
+test "a puzzle never changes, except to close" {
+  other = zed_puzzle([step(2, :bottom), step(1)])
+  expect not is_allowed("", opens, state => state.puzzles.put(day(1), other))
+  expect not is_allowed("", closes, state => state.puzzles.put(day(1), other.closed()))
+  expect not is_allowed("", closes, state => state.puzzles.remove(day(2)))
+  expect not is_allowed("", opens, state => state.puzzles.put(day(2), zed_puzzle()))
+}
+
+test "a puzzle doesn't close early" {
+  closed = zed_puzzle().closed()
+  expect is_allowed("", closes, state => state.puzzles.put(day(1), closed))
+  expect not is_allowed("", closes - 1ms, state => state.puzzles.put(day(1), closed))
+  expect not is_allowed("", opens, state => state.puzzles.insert(day(3), closed))
+}
