@@ -50,6 +50,41 @@ test "a server that was off for days has a part as soon as it starts" with scena
   })
 }
 
+test "the shop's solution is hidden until the next morning" with scenarios {
+  with_server(() => {
+    wait(20h + 55m)
+    open = anonymous().get("/parts/today")
+    expect open.text_at("day") == "2027-03-01"
+      and open.text_at("closes") == "2027-03-02T06:00:00.000Z"
+    expect open.json_at("is_open") == "true" and open.json_at("solution") == "null"
+
+    wait(6m)
+    closed = anonymous().get("/parts/2027-03-01")
+    expect closed.json_at("is_open") == "false" and closed.int_at("solution.size") == 4
+    expect anonymous().get("/parts/today").text_at("day") == "2027-03-02"
+  })
+}
+
+test "the list of parts has the newest first, and leaves out tomorrow's" with scenarios {
+  with_server(() => {
+    wait(day * 2)
+    first = anonymous().get("/parts?limit=2")
+    expect first.text_at("parts.0.day") == "2027-03-03" and first.int_at("parts.size") == 2
+
+    rest = anonymous().get("/parts?limit=2&from={first.text_at("next")}")
+    expect rest.text_at("parts.0.day") == "2027-03-01" and rest.json_at("next") == "null"
+    expect anonymous().get("/parts/{each("tomorrow", "2027-02-30", "2027-03-04")}").status() == 404
+  })
+}
+
+test "the machine's outlines are in millimeters" with scenarios {
+  with_server(() => {
+    setup = anonymous().get("/machine")
+    expect setup.int_at("setups.size") == 3 and setup.text_at("setups.1.punch") == "gooseneck"
+    expect setup.json_at("setups.1.tools.0.outline.0") == `{"x":0.000,"y":2.000}`
+  })
+}
+
 test "an old session needs the password to delete the account" with scenarios {
   with_server(() => {
     ann = sign_up("ann")

@@ -1,4 +1,5 @@
 // A finished part, as it's seen from the side.
+import ./geometry { Point, microns_per_mm }
 
 pub const max_bends = 8
 
@@ -13,3 +14,14 @@ pub type Angle = Int where -135 <= it <= 135 and it != 0
 // The flanges run from the sheet's start to its end, and each bend lies between two of them.
 pub data Part { flanges: List<Length>, bends: List<Angle> }
   where 1 <= bends.size <= max_bends and flanges.size == bends.size + 1
+
+// The middle line of the finished sheet. Its first flange runs along the x axis, top face up.
+pub fn Part.side_view(self) -> List<Point> {
+  var points: List<Point> = [Point { x: 0, y: 0 }], half_degrees = 0
+  for at, length in @flanges {
+    if at > 0 { half_degrees += 2 * @bends[at - 1] }
+    points.push(points[at].toward(half_degrees, length * microns_per_mm))
+  }
+
+  points
+}

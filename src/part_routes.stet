@@ -1,18 +1,90 @@
-// The routes that show each day's part.
-import error
+// The routes that show the machine and each day's part.
 import json { Json }
 import time { Date }
-import server/http { Anyone }
+import server/http { Anyone, Request }
 import server/verbs { Verbs }
+import ./days
+import ./geometry { Point }
+import ./machine { Obstacle, Punch, Tool }
+import ./paging { Page }
+import ./part { Angle, Length }
+import ./puzzle { Puzzle }
+import ./sequence { Score, Step }
 import ./state { database }
 
-pub fn add_routes(edit router: http.Router<Text>) { router.read("GET /parts/:day", show) }
+pub fn add_routes(edit router: http.Router<Text>) {
+  router.read("GET /machine", show_machine)
+  router.read("GET /parts", list)
+  router.read("GET /parts/:day", show)
+}
 
-data PartReply is Json { day: Date, flanges: List<Int>, bends: List<Int> }
+type Millimeters = Decimal(3)
+data Position is Json { x: Millimeters, y: Millimeters }
 
-fn show(_: Anyone, day: Date) -> PartReply {
-  puzzle = error.found(database.state().puzzles.get(day))
-  if not puzzle.is_published(Clock.now()) { fail error.not_found() }
-  part = puzzle.part
-  PartReply { day, flanges: part.flanges.map(it => Int(it)), bends: part.bends.map(it => Int(it)) }
+fn positions(points: [Point]) -> List<Position> {
+  points.map(it => Position { x: Millimeters.units(it.x), y: Millimeters.units(it.y) })
+}
+
+data ToolReply is Json { tool: Tool, outline: List<Position> }
+data SetupReply is Json { punch: Punch, tools: List<ToolReply> }
+data MachineReply is Json { sheet_thickness: Int, setups: List<SetupReply> }
+
+// The tools with each punch fitted, as they stand when it first touches a flat sheet.
+fn show_machine(_: Anyone) -> MachineReply {
+  setups = Punch.all.map(punch => {
+    SetupReply { punch, tools: machine.obstacles(punch, 0).map(tool_reply) }
+  })
+
+  MachineReply { sheet_thickness: machine.thickness_mm, setups }
+}
+
+fn tool_reply(obstacle: Obstacle) -> ToolReply {
+  ToolReply { tool: obstacle.tool, outline: positions(obstacle.outline) }
+}
+
+data PartReply {
+  day: Date,
+  is_open: Bool,
+  closes: Moment,
+  flanges: List<Length>,
+  bends: List<Angle>,
+  side_view: List<Position>,
+  par: Score,
+  solution: List<Step>?,
+}
+
+PartReply is Json { writes_null = true }
+
+fn part_reply(day: Date, puzzle: Puzzle, now: Moment) -> PartReply {
+  PartReply {
+    day,
+    is_open: puzzle.is_open(now),
+    closes: puzzle.closes,
+    flanges: puzzle.part.flanges,
+    bends: puzzle.part.bends,
+    side_view: positions(puzzle.part.side_view()),
+    par: puzzle.par(),
+    solution: puzzle.revealed_solution(),
+  }
+}
+
+fn show(_: Anyone, day: Str) -> PartReply {
+  now = Clock.now()
+  found = days.find(database.state(), day, now)
+  part_reply(found.day, found.puzzle, now)
+}
+
+data PartsReply { parts: List<PartReply>, next: Text? }
+PartsReply is Json { writes_null = true }
+
+// The newest comes first.
+fn list(_: Anyone, request: Request, wanted: Page) -> PartsReply {
+  now = Clock.now()
+  database.read(request, state => {
+    page = state.puzzles.all().reversed().page(wanted.from, wanted.limit, (day, puzzle) => {
+      if puzzle.is_published(now) { some(part_reply(day, puzzle, now)) } else { none }
+    })
+
+    PartsReply { parts: page.items, next: page.next }
+  })
 }

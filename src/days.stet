@@ -1,0 +1,26 @@
+// Finds the puzzle that a request's path names.
+import error
+import time { Date }
+import ./puzzle { Puzzle }
+import ./state { State }
+
+pub data Published { day: Date, puzzle: Puzzle }
+
+// `name` is a date or "today". A puzzle that's waiting for its morning gets 404, as if it didn't
+// exist.
+pub fn find(state: State, name: Str, now: Moment) -> Published {
+  day = error.found(if name == "today" { latest_day(state, now) } else { Date.parse(name) })
+  puzzle = error.found(state.puzzles.get(day))
+  if not puzzle.is_published(now) { fail error.not_found() }
+  Published { day, puzzle }
+}
+
+// This goes by the clock alone, so a puzzle that was closed while the clock was far ahead isn't
+// taken for today's.
+fn latest_day(state: State, now: Moment) -> Date? {
+  for row in state.puzzles.all().reversed() {
+    if row.value().opens <= now { return row.key() }
+  }
+
+  none
+}
