@@ -13,12 +13,14 @@ import server/rules
 import server/saved_state
 import ./accounts
 import ./part_routes
+import ./play_routes
 import ./publishing
 import ./state { database }
 
 fn add_routes(edit router: http.Router<Text>) {
   accounts.add_routes(edit router)
   part_routes.add_routes(edit router)
+  play_routes.add_routes(edit router)
   publishing.add_jobs(edit router)
   router.health("/healthz", () => true)
 }

@@ -1,11 +1,30 @@
 // These tests run the real server on a simulated network, disk and clock. Each begins on Monday
 // 2027-03-01, just after 09:00 UTC.
-import server/scenarios { TestClient, anonymous, as_user, day, kill, start, wait }
+import json { Json }
+import server/scenarios { Reply, TestClient, anonymous, as_user, day, kill, start, wait }
+import ./part { Angle, Length, Part }
+import ./sequence { Attempt, Step }
+import ./solver
 
 fn with_server(scenario: fn()) { scenarios.run(main, scenario) }
 
 fn sign_up(name: Str) -> TestClient {
   as_user(name).with_login(anonymous().post("/join", "name={name}&password={name}+password", :form))
+}
+
+data ShownPart is Json { flanges: List<Length>, bends: List<Angle> }
+
+fn todays_part() -> Part {
+  shown = json.decode<ShownPart>(anonymous().get("/parts/today").body)
+  Part { flanges: shown.flanges, bends: shown.bends }
+}
+
+fn best_steps() -> List<Step> {
+  (solver.propose(todays_part()) else panic("it can be made")).steps
+}
+
+fn attempt(player: TestClient, steps: [Step], date: Str = "today") -> Reply {
+  player.post("/parts/{date}/attempts", json.encode(Attempt { steps: copy steps[..] }))
 }
 
 test "anyone can read the day's part, and it's the same after a crash" with scenarios {
@@ -82,6 +101,34 @@ test "the machine's outlines are in millimeters" with scenarios {
     setup = anonymous().get("/machine")
     expect setup.int_at("setups.size") == 3 and setup.text_at("setups.1.punch") == "gooseneck"
     expect setup.json_at("setups.1.tools.0.outline.0") == `{"x":0.000,"y":2.000}`
+  })
+}
+
+test "a sequence is formed, unfinished or failed" with scenarios {
+  with_server(() => {
+    (ann, steps) = (sign_up("ann"), best_steps())
+    formed = attempt(ann, steps)
+    expect formed.text_at("outcome") == "formed" and formed.json_at("failure") == "null"
+    expect formed.json_at("score") == anonymous().get("/parts/today").json_at("par")
+    expect attempt(ann, steps[..2]).text_at("outcome") == "unfinished"
+
+    repeated = attempt(ann, [steps[0], steps[0]])
+    expect repeated.text_at("outcome") == "failed" and repeated.int_at("failure.step") == 2
+    expect repeated.text_at("failure.reason") == "already_bent"
+  })
+}
+
+test "an attempt needs a player, a published part and well-formed steps" with scenarios {
+  with_server(() => {
+    (ann, steps) = (sign_up("ann"), best_steps())
+    expect attempt(anonymous(), steps).status() == 401
+    expect attempt(ann, steps, "2027-03-02").status() == 404
+
+    good = `{"bend":1,"up":"top","into_machine":"start","punch":"acute"}`
+    too_many = List.filled(9, good).join(",")
+    for sent in ["", too_many, good.replace("1", "0"), good.replace("acute", "hammer")] {
+      expect ann.post("/parts/today/attempts", "\{\"steps\":[{sent}]}").status() == 400
+    }
   })
 }
 

@@ -1,4 +1,5 @@
 // Parts and steps that several modules' tests share.
+import ./judge
 import ./machine { Punch }
 import ./part { Part }
 import ./sequence { BendNumber, Face, SheetEnd, Step }
@@ -16,3 +17,24 @@ pub fn step(
 pub fn deep_channel() -> Part { Part { flanges: [50, 40, 50], bends: [90, 90] } }
 
 pub fn zed() -> Part { Part { flanges: [40, 40, 40], bends: [90, -90] } }
+
+// Every sequence that the judge passes, found by trying each step after each start.
+pub fn all_solutions(part: Part, start: [Step] = []) -> List<List<Step>> {
+  if start.size == part.bends.size { return [copy start] }
+
+  var found = List<List<Step>>()
+  for bend in 1..=part.bends.size {
+    for up in Face.all {
+      for into_machine in SheetEnd.all {
+        for punch in Punch.all {
+          step = Step { bend, up, into_machine, punch }
+          if judge.find_fault(part, start, step) is none {
+            found.append(all_solutions(part, start + [step]))
+          }
+        }
+      }
+    }
+  }
+
+  found
+}

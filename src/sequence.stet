@@ -16,6 +16,11 @@ pub SheetEnd is Json
 // behind the punch, away from the operator.
 pub data Step is Json { bend: BendNumber, up: Face, into_machine: SheetEnd, punch: Punch }
 
+pub type Steps = List<Step> where 1 <= it.size <= max_bends
+
+// It may stop short of the finished part, to try out a beginning.
+pub data Attempt is Json { steps: Steps }
+
 // The first step's facing and punch are free, and so are in neither count.
 pub data Score is Json { flips: Size, tool_changes: Size }
 

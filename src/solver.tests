@@ -1,7 +1,6 @@
 import random
 import ./part { Angle, Length }
-import ./samples { deep_channel, zed }
-import ./sequence { Face }
+import ./samples { all_solutions, deep_channel, zed }
 
 test "a channel needs only the gooseneck, and a zed needs one flip" {
   channel = propose(deep_channel()) else panic("a channel can be made")
@@ -16,27 +15,6 @@ test "a closed box can't be made" {
   expect propose(Part { flanges: [60, 60, 60, 60], bends: [90, 90, 90] }) is none
 }
 
-// Every sequence that the judge passes, found by trying each step after each start.
-fn all_solutions(part: Part, start: [Step]) -> List<List<Step>> {
-  if start.size == part.bends.size { return [copy start] }
-
-  var found = List<List<Step>>()
-  for bend in 1..=part.bends.size {
-    for up in Face.all {
-      for into_machine in SheetEnd.all {
-        for punch in Punch.all {
-          step = Step { bend, up, into_machine, punch }
-          if judge.find_fault(part, start, step) is none {
-            found.append(all_solutions(part, start + [step]))
-          }
-        }
-      }
-    }
-  }
-
-  found
-}
-
 test "agrees with trying every sequence" {
   set_time_limit(120s)
   var rng = random.new(1), compared = 0
@@ -47,7 +25,7 @@ test "agrees with trying every sequence" {
       bends: List.filled_by(3, _ => angles[rng.below(angles.size)]),
     }
 
-    solutions = all_solutions(part, [])
+    solutions = all_solutions(part)
     proposal = propose(part) else {
       expect solutions.is_empty()
       continue

@@ -1,0 +1,49 @@
+// What a player is told about a sequence.
+import json { Json }
+import ./judge { Fault, Verdict }
+import ./press { Collision }
+import ./sequence { Score, Step }
+
+pub type Outcome = formed | unfinished | failed
+pub type Reason = no_such_bend | already_bent | wrong_face | collision
+
+// `hits` is a tool's name, or "sheet" along with the other flange.
+pub data Hit { flange: Int, hits: Text, other_flange: Int? = none }
+
+// Steps are numbered from 1. Only a collision has an `angle`.
+pub data Failure { step: Int, reason: Reason, angle: Int? = none, collisions: List<Hit> = [] }
+
+pub data Report { outcome: Outcome, failure: Failure?, score: Score }
+pub Report is Json { writes_null = true }
+
+pub fn describe(steps: [Step], verdict: Verdict) -> Report {
+  score = sequence.score(steps)
+  match verdict {
+    :formed => Report { outcome: :formed, failure: none, score }
+    :unfinished => Report { outcome: :unfinished, failure: none, score }
+    :failed(at, fault) => Report { outcome: :failed, failure: failure(at + 1, fault), score }
+  }
+}
+
+fn failure(step: Int, fault: Fault) -> Failure {
+  match fault {
+    :no_such_bend => Failure { step, reason: :no_such_bend }
+    :already_bent => Failure { step, reason: :already_bent }
+    :wrong_face => Failure { step, reason: :wrong_face }
+    :strike(strike) => {
+      Failure {
+        step,
+        reason: :collision,
+        angle: strike.swing,
+        collisions: strike.collisions.map(hit),
+      }
+    }
+  }
+}
+
+fn hit(collision: Collision) -> Hit {
+  match collision {
+    :with_tool(flange, tool) => Hit { flange, hits: tool.name }
+    :with_itself(flange, other) => Hit { flange, hits: "sheet", other_flange: other }
+  }
+}
