@@ -1,8 +1,12 @@
 // These tests run the real server on a simulated network, disk and clock. Each begins on Monday
 // 2027-03-01, just after 09:00 UTC.
 import json { Json }
-import server/scenarios { Reply, TestClient, anonymous, as_user, day, kill, start, wait }
+import tasks
+import server/scenarios {
+  Reply, TestClient, anonymous, as_user, day, kill, move_clock, start, wait,
+}
 import ./part { Angle, Length, Part }
+import ./samples { all_solutions }
 import ./sequence { Attempt, Step }
 import ./solver
 
@@ -21,6 +25,13 @@ fn todays_part() -> Part {
 
 fn best_steps() -> List<Step> {
   (solver.propose(todays_part()) else panic("it can be made")).steps
+}
+
+// A solution of today's part for each score that one can have, from best to worst.
+fn graded_solutions() -> List<List<Step>> {
+  var solutions = all_solutions(todays_part()).sorted_by(steps => sequence.score(steps))
+  solutions.dedup_by(steps => sequence.score(steps))
+  solutions
 }
 
 fn attempt(player: TestClient, steps: [Step], date: Str = "today") -> Reply {
@@ -128,6 +139,54 @@ test "an attempt needs a player, a published part and well-formed steps" with sc
     too_many = List.filled(9, good).join(",")
     for sent in ["", too_many, good.replace("1", "0"), good.replace("acute", "hammer")] {
       expect ann.post("/parts/today/attempts", "\{\"steps\":[{sent}]}").status() == 400
+    }
+  })
+}
+
+test "a player's best solution is kept, and only they see it" with scenarios {
+  with_server(() => {
+    (ann, bo, graded) = (sign_up("ann"), sign_up("bo"), graded_solutions())
+    expect attempt(ann, graded[0][..3]).json_at("is_new_best") == "false"
+    expect ann.get("/parts/today/my-best").status() == 404
+
+    for (grade, is_new_best) in [(1, true), (2, false), (0, true), (0, false), (1, false)] {
+      expect attempt(ann, graded[grade]).json_at("is_new_best") == "{is_new_best}"
+    }
+
+    expect ann.get("/parts/today/my-best").json_at("steps") == json.encode(graded[0])
+    expect bo.get("/parts/today/my-best").status() == 404
+  })
+}
+
+test "a closed part is judged but not ranked, even if the clock is set back" with scenarios {
+  with_server(() => {
+    (ann, steps) = (sign_up("ann"), best_steps())
+    wait(day)
+    move_clock(each(0s, -day))
+    late = attempt(ann, steps, "2027-03-01")
+    expect late.text_at("outcome") == "formed" and late.json_at("is_new_best") == "false"
+    expect ann.get("/parts/2027-03-01/my-best").status() == 404
+  })
+}
+
+test "of solutions that a player sends at once, the best is kept" with scenarios {
+  with_server(() => {
+    (ann, graded) = (sign_up("ann"), graded_solutions())
+    statuses = simulate(only: [], () => tasks.map_index(3, i => attempt(ann, graded[i]).status()))
+    expect statuses == [200, 200, 200]
+    expect ann.get("/parts/today/my-best").json_at("steps") == json.encode(graded[0])
+  })
+}
+
+test "whatever fails, an acknowledged solution is kept and the part is the same" with scenarios {
+  with_server(() => {
+    (players, part, steps) = ([sign_up("ann"), sign_up("bo")], todays_part(), best_steps())
+    replies = simulate(() => tasks.map_index(2, i => attempt(players[i], steps)))
+
+    expect todays_part() == part
+    for i, reply in replies {
+      if reply.end is not :status(200) { expect attempt(players[i], steps).status() == 200 }
+      expect players[i].get("/parts/today/my-best").json_at("steps") == json.encode(steps)
     }
   })
 }

@@ -3,7 +3,9 @@
 import time { Date }
 import server/saved_state { Tx }
 import server/store
+import ./judge
 import ./puzzle { Puzzle }
+import ./sequence { Score, Step }
 
 pub data PuzzleIndexes { closes: store.Due }
 
@@ -13,8 +15,25 @@ pub PuzzleIndexes is store.Indexes<Date, Puzzle> {
   }
 }
 
+// A player's best solution of a day, and when they sent it. Its score is worked out from the steps
+// and isn't stored, so the two can't disagree.
+pub data Entry { steps: List<Step>, at: Moment }
+
+pub fn Entry.score(self) -> Score { sequence.score(@steps) }
+
+// `standing` has each day's entries together, from best to worst, and the earliest first in a tie.
+pub data EntryIndexes { standing: store.Index<(Date, Score, Moment)> }
+
+pub EntryIndexes is store.Indexes<(Text, Date), Entry> {
+  fn add_keys(edit self, key: (Text, Date), entry: Entry) {
+    @standing.add((key.1, entry.score(), entry.at))
+  }
+}
+
+// An entry's key is its player's id and its day.
 pub type State {
   pub puzzles: store.Table<Date, Puzzle, store.InMemory, PuzzleIndexes> = store.Table(),
+  pub entries: store.Table<(Text, Date), Entry, store.InMemory, EntryIndexes> = store.Table(),
 }
 
 pub State is store.Tables
@@ -22,8 +41,9 @@ pub State is store.Tables
 pub const database = saved_state.Database<State>.new()
 
 // Deletes a removed member's rows. The library calls it as that member.
-pub fn State.remove_member(edit self, edit _tx: Tx, _member_id: Str) {
-  State { puzzles: _ } = self  // A new table won't compile until it's listed here.
+pub fn State.remove_member(edit self, edit tx: Tx, _member_id: Str) {
+  State { puzzles: _, entries: _ } = self  // A new table won't compile until it's listed here.
+  _ = @entries.remove_range(:under(tx.user_id))
 }
 
 pub State is saved_state.Stored {
@@ -33,7 +53,7 @@ pub State is saved_state.Stored {
   // This runs after every change, whichever route or job made it. If a rule is broken, nothing is
   // saved.
   fn rules(before: State, after: State, edit tx: Tx) {
-    State { puzzles } = after  // A new table won't compile until it's listed here.
+    State { puzzles, entries } = after  // A new table won't compile until it's listed here.
 
     can_be_made = puzzles.all_changes(before.puzzles, (_, old_row, new_row) => {
       if old_row is none and new_row is some(added) { added.has_checked_solution() } else { true }
@@ -52,5 +72,26 @@ pub State is saved_state.Stored {
     })
 
     tx.guard_rule("a puzzle doesn't close early", closes_on_time)
+
+    only_own = entries.all_changes(before.entries, ((player, _), _, _) => player == tx.user_id)
+    tx.guard_rule("a player can change only their own entries", only_own)
+
+    is_earned = entries.all_changes(before.entries, ((_, day), _, new_row) => {
+      entry = new_row else return true
+      puzzle = puzzles.get(day) else return false
+      puzzle.is_open(tx.now) and judge.verdict(puzzle.part, entry.steps) is :formed
+    })
+
+    tx.guard_rule("an entry makes its day's part, while that's open", is_earned)
+
+    only_improves = entries.all_changes(before.entries, (_, old_row, new_row) => {
+      if old_row is some(earlier) and new_row is some(later) {
+        later.score() < earlier.score()
+      } else {
+        true
+      }
+    })
+
+    tx.guard_rule("an entry is replaced only by a better one", only_improves)
   }
 }

@@ -1,8 +1,8 @@
 // These tests break each rule in `State.rules` on purpose. The routes never do, so nothing else
 // would notice if a rule were weakened or removed.
 import ./designer { Design }
+import ./machine { Punch }
 import ./samples { deep_channel, step, zed }
-import ./sequence { Step }
 
 const opens = Moment.from_ms(1_000_000)
 const closes = opens + 24h
@@ -13,11 +13,19 @@ fn zed_puzzle(solution: [Step] = [step(1), step(2, :bottom)]) -> Puzzle {
   Puzzle(Design { part: zed(), solution }, opens, closes)
 }
 
-// The first day's puzzle is open, and the second's has been closed.
+// It makes the zed with one flip, and with a tool change unless `punch` is the straight one.
+fn zed_entry(punch: Punch) -> Entry {
+  Entry { steps: [step(1), step(2, :bottom, :start, punch)], at: opens }
+}
+
+// The first day's puzzle is open, and the second's has been closed. Ann has solved the first with a
+// tool change, and Bo without.
 fn two_days() -> State {
   var state = State {}
   state.puzzles.insert(day(1), zed_puzzle())
   state.puzzles.insert(day(2), zed_puzzle().closed())
+  state.entries.insert(("ann", day(1)), zed_entry(:acute))
+  state.entries.insert(("bo", day(1)), zed_entry(:straight))
   state
 }
 
@@ -50,4 +58,37 @@ test "a puzzle doesn't close early" {
   expect is_allowed("", closes, state => state.puzzles.put(day(1), closed))
   expect not is_allowed("", closes - 1ms, state => state.puzzles.put(day(1), closed))
   expect not is_allowed("", opens, state => state.puzzles.insert(day(3), closed))
+}
+
+test "a player can change only their own entries" {
+  improved = zed_entry(:straight)
+  expect is_allowed("ann", opens, state => state.entries.put(("ann", day(1)), improved))
+  expect not is_allowed("bo", opens, state => state.entries.put(("ann", day(1)), improved))
+  expect not is_allowed("bo", opens, state => state.entries.remove(("ann", day(1))))
+}
+
+test "an entry makes its day's part, while that's open" {
+  good = zed_entry(:straight)
+  expect is_allowed("cy", closes - 1ms, state => state.entries.put(("cy", day(1)), good))
+  expect not is_allowed(
+    "cy",
+    each(opens - 1ms, closes),
+    state => state.entries.put(("cy", day(1)), good),
+  )
+  expect not is_allowed("cy", opens, state => state.entries.put(("cy", day(each(2, 3))), good))
+
+  unfinished = Entry { steps: [step(1)], at: opens }
+  expect not is_allowed("cy", opens, state => state.entries.put(("cy", day(1)), unfinished))
+}
+
+test "an entry is replaced only by a better one" {
+  other = zed_entry(:gooseneck)
+  expect not is_allowed("ann", opens, state => state.entries.put(("ann", day(1)), other))
+  expect not is_allowed("bo", opens, state => state.entries.put(("bo", day(1)), other))
+}
+
+test "a removed member's entries are deleted, and nobody else's are" {
+  var state = two_days(), tx = saved_state.fake_tx("ann", opens)
+  state.remove_member(edit tx, "ann")
+  expect state.entries.all().keys() == [("bo", day(1))]
 }
