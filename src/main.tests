@@ -2,6 +2,9 @@
 // 2027-03-01, just after 09:00 UTC.
 import json { Json }
 import tasks
+import server/access_test { Customer }
+import server/request_search
+import server/two_worlds
 import server/scenarios {
   Reply, TestClient, anonymous, as_user, day, kill, move_clock, start, wait,
 }
@@ -188,6 +191,86 @@ test "whatever fails, an acknowledged solution is kept and the part is the same"
       if reply.end is not :status(200) { expect attempt(players[i], steps).status() == 200 }
       expect players[i].get("/parts/today/my-best").json_at("steps") == json.encode(steps)
     }
+  })
+}
+
+fn places(reply: Reply) -> List<(Int, Text)> {
+  List.filled_by(reply.int_at("places.size"), i => {
+    (reply.int_at("places.{i}.rank"), reply.text_at("places.{i}.player"))
+  })
+}
+
+test "equal counts share a rank, across pages too" with scenarios {
+  with_server(() => {
+    graded = graded_solutions()
+    for (name, grade, rank) in [("ann", 1, 1), ("bo", 0, 1), ("cy", 1, 2), ("di", 2, 4)] {
+      expect attempt(sign_up(name), graded[grade]).int_at("rank") == rank
+      wait(1s)
+    }
+
+    first = anonymous().get("/parts/today/ranking?limit=2")
+    expect places(first) == [(1, "bo"), (2, "ann")] and first.int_at("players") == 4
+    expect not first.contains("punch")
+
+    rest = anonymous().get("/parts/today/ranking?from={first.text_at("next")}")
+    expect places(rest) == [(2, "cy"), (4, "di")]
+
+    wait(day)
+    expect anonymous().get("/parts/today/ranking").int_at("players") == 0
+    expect anonymous().get("/parts/2027-03-01/ranking").int_at("players") == 4
+  })
+}
+
+test "a player who leaves is taken off the ranking" with scenarios {
+  with_server(() => {
+    (ann, bo, graded) = (sign_up("ann"), sign_up("bo"), graded_solutions())
+    _ = (attempt(ann, graded[0]), attempt(bo, graded[1]))
+    expect bo.get("/parts/today/my-best").int_at("rank") == 2
+
+    expect ann.delete("/me").status() == 204
+    wait(1m)
+    expect places(anonymous().get("/parts/today/ranking")) == [(1, "bo")]
+  })
+}
+
+fn set_up_player(name: Str) -> Customer {
+  player = sign_up(name)
+  spare = as_user(name)
+    .with_login(anonymous().post("/login", "name={name}&password={name}+password", :form))
+  expect attempt(player, best_steps()).status() == 200
+  Customer { people: [player], leavers: [(spare, spare.new_request("POST", "/logout", ""))] }
+}
+
+// This and the next two find each route by themselves, including any that are added.
+test "each route keeps players apart" with scenarios {
+  set_time_limit(5m)
+
+  // The parts and the rankings are public.
+  access_test.run(with_server, set_up_player, [
+    :shared_reply("GET /parts/:day/ranking"),
+    :outlives_removal("GET /parts/:day/ranking"),
+    :outlives_removal("GET /parts/:day"),
+  ])
+}
+
+test "no sequence of requests breaks a rule" (seed: request_search.Seed) with scenarios {
+  set_time_limit(5m)
+  request_search.run(with_server, seed, set_up_player)
+}
+
+test "nobody else can tell which of two equally good solutions Ann sent" with scenarios {
+  set_time_limit(5m)
+  two_worlds.run(with_server, worlds => {
+    (ann, bo, solutions) = (sign_up("ann"), sign_up("bo"), all_solutions(todays_part()))
+    one = solutions[0]
+    other = solutions[1..].first_where(it => sequence.score(it) == sequence.score(one))
+      else panic("another solution has the same score")
+    _ = worlds.secretly_either(
+      owner: ann,
+      outsiders: [bo, anonymous()],
+      () => attempt(ann, one),
+      () => attempt(ann, other),
+    )
   })
 }
 
