@@ -12,6 +12,7 @@ import server/members
 import server/rules
 import server/saved_state
 import ./accounts
+import ./drawing_routes
 import ./part_routes
 import ./play_routes
 import ./publishing
@@ -21,6 +22,7 @@ fn add_routes(edit router: http.Router<Text>) {
   accounts.add_routes(edit router)
   part_routes.add_routes(edit router)
   play_routes.add_routes(edit router)
+  drawing_routes.add_routes(edit router)
   publishing.add_jobs(edit router)
   router.health("/healthz", () => true)
 }

@@ -118,6 +118,15 @@ test "the machine's outlines are in millimeters" with scenarios {
   })
 }
 
+test "a published part has a drawing" with scenarios {
+  with_server(() => {
+    picture = anonymous().get("/parts/today/side-view.svg")
+    expect picture.header("content-type").starts_with("image/svg+xml")
+    expect picture.body.count("<circle") == 4
+    expect anonymous().get("/parts/2027-03-02/side-view.svg").status() == 404
+  })
+}
+
 test "a sequence is formed, unfinished or failed" with scenarios {
   with_server(() => {
     (ann, steps) = (sign_up("ann"), best_steps())
@@ -250,6 +259,7 @@ test "each route keeps players apart" with scenarios {
     :shared_reply("GET /parts/:day/ranking"),
     :outlives_removal("GET /parts/:day/ranking"),
     :outlives_removal("GET /parts/:day"),
+    :outlives_removal("GET /parts/:day/side-view.svg"),
   ])
 }
 
