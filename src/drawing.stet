@@ -1,10 +1,16 @@
-// SVG pictures of a part. Their unit is a tenth of a millimeter, and their y runs down.
+// SVG pictures of a part and of the press. Their unit is a tenth of a millimeter, and their y runs
+// down.
 import markup
 import ./geometry { Point, microns_per_mm }
+import ./judge { Fault }
+import ./machine { Obstacle, Punch, Swing }
 import ./part { Part }
+import ./press
+import ./sequence { Step }
 
 const steel = "#33414f"
 const top_face_color = "#e8890c"
+const hit_color = "#d62828"
 
 fn x_of(point: Point) -> Int { point.x / 100 }
 
@@ -71,4 +77,98 @@ fn bend_label(corner: Point, outward: Int, number: Int, angle: Int) -> Html {
     <circle cx="{x_of(center)}" cy="{y_of(center)}" r="30" fill="{steel}"/>
     {label(center, "{number}", 40, "white")}{label(corner.toward(outward, 14_000), "{angle.abs()}°", 32)}
     """
+}
+
+// Each panel shows the press from the frame to as far in front, with two lines of text above it.
+const panel_size = 4_000
+const panels_per_row = 3
+
+fn panels(contents: [Html]) -> Html {
+  var placed = List<Html>()
+  for at, content in contents {
+    (x, y) = (at % panels_per_row * panel_size, at / panels_per_row * panel_size)
+    placed.push("""
+      <svg x="{x + 50}" y="{y + 50}" width="{panel_size - 100}" height="{panel_size - 100}" viewBox="-1800 -2600 4200 4200">
+      {content}</svg>
+      """)
+  }
+
+  width = min(contents.size, panels_per_row) * panel_size
+  document(0, 0, width, contents.size.ceil_div(panels_per_row) * panel_size, placed)
+}
+
+fn panel(scene: [Html], title: Str, note: Str, note_color: Str = steel) -> Html {
+  """
+    <rect x="-1800" y="-2600" width="4200" height="4200" fill="white"/>
+    {Html.join(scene)}
+    <rect x="-1800" y="-2600" width="4200" height="460" fill="#eceae2"/>
+    {label(Point { x: 30_000, y: 247_000 }, title, 130)}{label(Point { x: 30_000, y: 228_000 }, note, 130, note_color)}
+    """
+}
+
+fn tool_shape(obstacle: Obstacle) -> Html {
+  color = if obstacle.tool is :punch | :die { "#8fb0cf" } else { "#d3d9df" }
+  """
+    <polygon points="{path(obstacle.outline)}" fill="{color}"/>
+    """
+}
+
+// The press with each of its punches.
+pub fn machine_view() -> Html {
+  panels(Punch.all.map(punch => {
+    tools = machine.obstacles(punch, 0).map(tool_shape)
+    panel(tools, "The {punch.name} punch", "The operator stands on the right.")
+  }))
+}
+
+// A panel for each step, up to the first that fails.
+pub fn swings(part: Part, steps: [Step]) -> Html {
+  var contents = List<Html>()
+  for at, step in steps {
+    fault = judge.find_fault(part, steps[..at], step)
+    contents.push(step_panel(part, steps[..at], step, fault))
+    if fault is not none { break }
+  }
+
+  panels(contents)
+}
+
+fn step_panel(part: Part, earlier: [Step], step: Step, fault: Fault?) -> Html {
+  title = "{earlier.size + 1}. Bend {step.bend}, {step.up.name} up, {step.into_machine.name} in, {step.punch.name} punch"
+  idle = machine.obstacles(step.punch, 0).map(tool_shape)
+  match fault {
+    none => panel(scene(part, earlier, step, part.bends[step.bend - 1].abs()), title, "Clear")
+    some(:strike(strike)) => {
+      panel(
+        scene(part, earlier, step, strike.swing),
+        title,
+        "Collision at {strike.swing}°",
+        hit_color,
+      )
+    }
+    some(:no_such_bend) => panel(idle, title, "The part has no such bend.", hit_color)
+    some(:already_bent) => panel(idle, title, "That bend is already made.", hit_color)
+    some(:wrong_face) => panel(idle, title, "It would bend the wrong way.", hit_color)
+  }
+}
+
+// The sheet at one angle, over a faint copy of where it began. A flange that hits is red.
+fn scene(part: Part, earlier: [Step], step: Step, swing: Swing) -> List<Html> {
+  sheet = press.profile(part, earlier, step, swing)
+  var shapes = machine.obstacles(step.punch, swing).map(tool_shape)
+  shapes.push(line(press.profile(part, earlier, step, 0), "#b9c0c7", 10))
+  shapes.push(line(sheet, steel, 20))
+  for collision in press.collisions_at(part, earlier, step, swing) {
+    flanges: List<Int> = match collision {
+      :with_tool(flange, _) => [flange]
+      :with_itself(flange, other) => [flange, other]
+    }
+
+    for flange in flanges {
+      shapes.push(line(sheet[flange - 1..flange + 1], hit_color, 26))
+    }
+  }
+
+  shapes.push(label(sheet[0].toward(leftward, 9_000), "start", 90))
+  shapes
 }

@@ -30,9 +30,12 @@ fn best_steps() -> List<Step> {
   (solver.propose(todays_part()) else panic("it can be made")).steps
 }
 
-// A solution of today's part for each score that one can have, from best to worst.
+// The solutions of today's part that begin as the best one does. Finding the rest would be slow.
+fn some_solutions() -> List<List<Step>> { all_solutions(todays_part(), best_steps()[..1]) }
+
+// One of those for each score, from best to worst.
 fn graded_solutions() -> List<List<Step>> {
-  var solutions = all_solutions(todays_part()).sorted_by(steps => sequence.score(steps))
+  var solutions = some_solutions().sorted_by(steps => sequence.score(steps))
   solutions.dedup_by(steps => sequence.score(steps))
   solutions
 }
@@ -124,6 +127,16 @@ test "a published part has a drawing" with scenarios {
     expect picture.header("content-type").starts_with("image/svg+xml")
     expect picture.body.count("<circle") == 4
     expect anonymous().get("/parts/2027-03-02/side-view.svg").status() == 404
+  })
+}
+
+test "drawing a sequence shows each step, and doesn't enter it" with scenarios {
+  with_server(() => {
+    (ann, sent) = (sign_up("ann"), json.encode(Attempt { steps: best_steps() }))
+    expect ann.post("/parts/today/swings.svg", sent).body.count(">Clear<") == 4
+    expect ann.get("/parts/today/my-best").status() == 404
+    expect ann.post("/parts/2027-03-02/swings.svg", sent).status() == 404
+    expect anonymous().get("/machine.svg").body.contains("gooseneck")
   })
 }
 
@@ -271,7 +284,7 @@ test "no sequence of requests breaks a rule" (seed: request_search.Seed) with sc
 test "nobody else can tell which of two equally good solutions Ann sent" with scenarios {
   set_time_limit(5m)
   two_worlds.run(with_server, worlds => {
-    (ann, bo, solutions) = (sign_up("ann"), sign_up("bo"), all_solutions(todays_part()))
+    (ann, bo, solutions) = (sign_up("ann"), sign_up("bo"), some_solutions())
     one = solutions[0]
     other = solutions[1..].first_where(it => sequence.score(it) == sequence.score(one))
       else panic("another solution has the same score")
