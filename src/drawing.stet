@@ -57,7 +57,7 @@ pub fn side_view(part: Part) -> Html {
     top_face = points[at..at + 2].map(it => it.toward(direction + leftward, 900))
     metal.push(line(top_face, top_face_color, 8))
     middle = points[at].toward(direction, length * microns_per_mm / 2)
-    labels.push(label(middle.toward(direction + leftward, 5_000), "{length}", 36))
+    labels.push(label(middle.toward(direction + roomy_side(part, at), 6_000), "{length}", 36))
   }
 
   labels.push(label(points[0].toward(2 * leftward, 7_000), "start", 36))
@@ -67,8 +67,15 @@ pub fn side_view(part: Part) -> Html {
   (left, right) = (xs[0] - 250, xs[xs.size - 1] + 250)
   (top, bottom) = (ys[0] - 250, ys[ys.size - 1] + 250)
   caption = Point { x: (left + right) * 50, y: -(bottom - 30) * 100 }
-  labels.push(label(caption, "Lengths are in mm. The top face is orange.", 28))
-  document(left, top, right - left, bottom - top + 20, metal + labels)
+  labels.push(label(caption, "Lengths are in mm, and angles from flat.", 28))
+  labels.push(label(caption.toward(-leftward, 4_000), "The top face is orange.", 28))
+  document(left, top, right - left, bottom - top + 60, metal + labels)
+}
+
+// The side of a flange that its neighbors lean away from.
+fn roomy_side(part: Part, flange_index: Int) -> Int {
+  adjoining = part.bends[max(flange_index - 1, 0)..min(flange_index + 1, part.bends.size)]
+  if adjoining.sum() > 0 { -leftward } else { leftward }
 }
 
 fn bend_label(corner: Point, outward: Int, number: Int, angle: Int) -> Html {
@@ -152,7 +159,8 @@ fn step_panel(part: Part, earlier: [Step], step: Step, fault: Fault?) -> Html {
   }
 }
 
-// The sheet at one angle, over a faint copy of where it began. A flange that hits is red.
+// The sheet at one angle, over a faint copy of where it began. A dot marks its start, and a
+// flange that hits is red.
 fn scene(part: Part, earlier: [Step], step: Step, swing: Swing) -> List<Html> {
   sheet = press.profile(part, earlier, step, swing)
   var shapes = machine.obstacles(step.punch, swing).map(tool_shape)
@@ -169,6 +177,6 @@ fn scene(part: Part, earlier: [Step], step: Step, swing: Swing) -> List<Html> {
     }
   }
 
-  shapes.push(label(sheet[0].toward(leftward, 9_000), "start", 90))
+  shapes.push("<circle cx='{x_of(sheet[0])}' cy='{y_of(sheet[0])}' r='28' fill='{steel}'/>")
   shapes
 }
