@@ -20,8 +20,20 @@ pub fn inside_face(bend: Angle) -> Face {
 // Checks every whole degree, from flat to the finished angle.
 fn first_strike(part: Part, earlier: [Step], step: Step) -> Strike? {
   require step.bend <= part.bends.size
+  claim (result is none) == every swing in 0..=part.bends[step.bend - 1].abs() {
+    collisions_at(part, earlier, step, swing).is_empty()
+  }
+
+  claim if result is some(strike) {
+    strike.swing <= part.bends[step.bend - 1].abs()
+      and not strike.collisions.is_empty()
+      and strike.collisions == collisions_at(part, earlier, step, strike.swing)
+      and every swing in 0..strike.swing { collisions_at(part, earlier, step, swing).is_empty() }
+  }
 
   for swing in 0..part.bends[step.bend - 1].abs() + 1 {
+    invariant every done in 0..swing { collisions_at(part, earlier, step, done).is_empty() }
+
     collisions = collisions_at(part, earlier, step, swing)
     if not collisions.is_empty() { return Strike { swing, collisions } }
   }
@@ -29,7 +41,19 @@ fn first_strike(part: Part, earlier: [Step], step: Step) -> Strike? {
   none
 }
 
+// The step makes a bend that's still flat, the right way, and hits nothing at any degree.
+pub spec fn is_sound(part: Part, earlier: [Step], step: Step) -> Bool {
+  step.bend <= part.bends.size
+    and every other in earlier { other.bend != step.bend }
+    and (step.up is :top) == (part.bends[step.bend - 1] > 0)
+    and every swing in 0..=part.bends[step.bend - 1].abs() {
+      collisions_at(part, earlier, step, swing).is_empty()
+    }
+}
+
 pub fn find_fault(part: Part, earlier: [Step], step: Step) -> Fault? {
+  claim (result is none) == is_sound(part, earlier, step)
+
   if step.bend > part.bends.size { return :no_such_bend }
   if earlier.any(it => it.bend == step.bend) { return :already_bent }
   if step.up != inside_face(part.bends[step.bend - 1]) { return :wrong_face }
@@ -37,9 +61,34 @@ pub fn find_fault(part: Part, earlier: [Step], step: Step) -> Fault? {
 }
 
 pub fn verdict(part: Part, steps: [Step]) -> Verdict {
+  claim (result is :formed)
+    == (steps.size == part.bends.size
+      and every at in 0..steps.size { is_sound(part, steps[..at], steps[at]) })
+
+  // The blame goes to the first step that deserves it.
+  claim if result is :failed(blamed, _) {
+    blamed < steps.size
+      and not is_sound(part, steps[..blamed], steps[blamed])
+      and every at in 0..blamed { is_sound(part, steps[..at], steps[at]) }
+  }
+
+  claim if result is :unfinished {
+    every at in 0..steps.size { is_sound(part, steps[..at], steps[at]) }
+  }
+
   for at, step in steps {
+    invariant every done in 0..at { is_sound(part, steps[..done], steps[done]) }
+
     if find_fault(part, steps[..at], step) is some(fault) { return :failed(at, fault) }
   }
 
   if steps.size == part.bends.size { :formed } else { :unfinished }
+}
+
+// Nobody is credited with a part that still has a flat bend.
+pub proof fn no_bend_is_skipped(part: Part, steps: [Step], bend: Int) {
+  require verdict(part, steps) is :formed, 1 <= bend <= part.bends.size
+  claim any step in steps { step.bend == bend }
+
+  pigeonhole_in_range(steps, step => step.bend, 1, part.bends.size + 1)
 }

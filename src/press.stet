@@ -55,6 +55,11 @@ pub fn collisions_at(part: Part, earlier: [Step], step: Step, swing: Swing) -> L
 }
 
 fn collisions(sheet: [Point], obstacles: [Obstacle]) -> List<Collision> {
+  claim result.is_empty() == every flange in 1..sheet.size {
+    every obstacle in obstacles { not hits_tool(sheet, flange, obstacle) }
+      and every other in flange + 2..sheet.size { not hits_flange(sheet, flange, other) }
+  }
+
   var found = List<Collision>()
   for flange in 1..sheet.size {
     for obstacle in obstacles {

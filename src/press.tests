@@ -69,3 +69,25 @@ test "a box that closes hits itself" {
   expect collisions_at(box, [step(1), step(3)], step(2), 90).has(:with_itself(1, 4))
   expect not collisions_at(box, [step(1), step(3)], step(2), 87).has(:with_itself(1, 4))
 }
+
+fn distance(a: Point, b: Point) -> F64 { F64((a.x - b.x).pow(2) + (a.y - b.y).pow(2)).sqrt() }
+
+test "the last swing ends in the shape of the side view" (
+  part: Part,
+  last: u8,
+  into_machine: sequence.SheetEnd,
+) {
+  bend = 1 + Int(last) % part.bends.size
+  angle = part.bends[bend - 1]
+  others = List.filled_by(part.bends.size, i => step(i + 1)).filter(it => it.bend != bend)
+  up: sequence.Face = if angle > 0 { :top } else { :bottom }
+  (sheet, view) =
+    (profile(part, others, step(bend, up, into_machine), angle.abs()), part.side_view())
+
+  // Each flange rounds by about a micrometer in each picture.
+  for i in 0..view.size {
+    for j in 0..i {
+      expect (distance(sheet[i], sheet[j]) - distance(view[i], view[j])).abs() < 25.0
+    }
+  }
+}

@@ -37,6 +37,13 @@ pub fn Score.plus(self, last: Step, next: Step) -> Score {
 }
 
 pub fn score(steps: [Step]) -> Score {
+  claim result.flips == range_list(1, steps.size).count(at => {
+    steps[at].up != steps[at - 1].up or steps[at].into_machine != steps[at - 1].into_machine
+  })
+
+  claim result.tool_changes
+    == range_list(1, steps.size).count(at => steps[at].punch != steps[at - 1].punch)
+
   var total = Score { flips: 0, tool_changes: 0 }
   for at in 1..steps.size { total = total.plus(steps[at - 1], steps[at]) }
 
