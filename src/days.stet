@@ -9,6 +9,9 @@ pub data Published { day: Date, puzzle: Puzzle }
 // `name` is a date or "today". A puzzle that's waiting for its morning gets 404, as if it didn't
 // exist.
 pub fn find(state: State, name: Str, now: Moment) -> Published {
+  claim if succeeds { state.puzzles.get(result.day) == some(result.puzzle) }
+  claim if succeeds { result.puzzle.opens <= now or result.puzzle.is_closed }
+
   day = error.found(if name == "today" { latest_day(state, now) } else { Date.parse(name) })
   puzzle = error.found(state.puzzles.get(day))
   if not puzzle.is_published(now) { fail error.not_found() }

@@ -16,6 +16,8 @@ const usual_angles: List<Angle> = [30, 45, 45, 60, 90, 90, 90, 90, 90, 90, 90, 1
 const usual_lengths: List<Length> = [20, 20, 25, 25, 30, 30, 35, 40, 45, 50, 60, 70, 80, 100]
 
 pub fn design(edit rng: Rng, bend_count: BendCount) -> Design {
+  claim judge.verdict(result.part, result.solution) is :formed
+
   loop {
     part = draw_part(edit rng, bend_count)
     proposal = solver.propose(part) else continue

@@ -33,9 +33,11 @@ pub fn prepare(edit state: State, edit tx: Tx) {
   }
 }
 
-fn close(edit state: State, edit _tx: Tx, day: Date) {
+fn close(edit state: State, edit tx: Tx, day: Date) {
   puzzle = state.puzzles.get(day) else panic("a row that's due is there")
-  state.puzzles.put(day, puzzle.closed())
+
+  // The clock may have been set back since this came due, and then it's tried again later.
+  if tx.now >= puzzle.closes { state.puzzles.put(day, puzzle.closed()) }
 }
 
 // Parts get harder through the week.

@@ -36,5 +36,9 @@ pub fn Puzzle.is_open(self, now: Moment) -> Bool { not @is_closed and @opens <= 
 pub fn Puzzle.par(self) -> Score { sequence.score(@solution) }
 
 pub fn Puzzle.revealed_solution(self) -> List<Step>? {
+  // Whatever the clock says, a solution that's out can't be copied into the ranking.
+  claim every now: Moment { result is none or not @is_open(now) }
+  claim (result is not none) == @is_closed
+
   if @is_closed { @solution } else { none }
 }

@@ -59,22 +59,27 @@ pub State is saved_state.Stored {
       if old_row is none and new_row is some(added) { added.has_checked_solution() } else { true }
     })
 
-    tx.guard_rule("a part is saved only with a sequence that makes it", can_be_made)
+    kept_can_be_made =
+      tx.keeps_rule("a part is saved only with a sequence that makes it", can_be_made)
+    proved require kept_can_be_made
 
     only_closes = puzzles.all_changes(before.puzzles, (_, old_row, new_row) => {
       if old_row is some(earlier) { new_row == some(earlier.closed()) } else { true }
     })
 
-    tx.guard_rule("a puzzle never changes, except to close", only_closes)
+    kept_only_closes = tx.keeps_rule("a puzzle never changes, except to close", only_closes)
+    proved require kept_only_closes
 
     closes_on_time = puzzles.all_changes(before.puzzles, (_, _, new_row) => {
       if new_row is some(puzzle) and puzzle.is_closed { tx.now >= puzzle.closes } else { true }
     })
 
-    tx.guard_rule("a puzzle doesn't close early", closes_on_time)
+    kept_closes_on_time = tx.keeps_rule("a puzzle doesn't close early", closes_on_time)
+    proved require kept_closes_on_time
 
     only_own = entries.all_changes(before.entries, ((player, _), _, _) => player == tx.user_id)
-    tx.guard_rule("a player can change only their own entries", only_own)
+    kept_only_own = tx.keeps_rule("a player can change only their own entries", only_own)
+    proved require kept_only_own
 
     is_earned = entries.all_changes(before.entries, ((_, day), _, new_row) => {
       entry = new_row else return true
@@ -82,7 +87,8 @@ pub State is saved_state.Stored {
       puzzle.is_open(tx.now) and judge.verdict(puzzle.part, entry.steps) is :formed
     })
 
-    tx.guard_rule("an entry makes its day's part, while that's open", is_earned)
+    kept_is_earned = tx.keeps_rule("an entry makes its day's part, while that's open", is_earned)
+    proved require kept_is_earned
 
     only_improves = entries.all_changes(before.entries, (_, old_row, new_row) => {
       if old_row is some(earlier) and new_row is some(later) {
@@ -92,6 +98,7 @@ pub State is saved_state.Stored {
       }
     })
 
-    tx.guard_rule("an entry is replaced only by a better one", only_improves)
+    kept_only_improves = tx.keeps_rule("an entry is replaced only by a better one", only_improves)
+    proved require kept_only_improves
   }
 }
