@@ -22,15 +22,30 @@ pub fn Puzzle.new(design: Design, opens: Moment, closes: Moment) -> Puzzle {
   Puzzle { part: design.part, solution: design.solution, opens, closes }
 }
 
-pub fn Puzzle.closed(self) -> Puzzle { Puzzle { ..self, is_closed: true } }
+pub fn Puzzle.closed(self) -> Puzzle {
+  claim result.is_closed and result.part == @part and result.solution == @solution
+  claim result.opens == @opens and result.closes == @closes
 
-pub fn Puzzle.has_checked_solution(self) -> Bool { judge.verdict(@part, @solution) is :formed }
+  Puzzle { ..self, is_closed: true }
+}
+
+pub fn Puzzle.has_checked_solution(self) -> Bool {
+  claim result
+    == (@solution.size == @part.bends.size
+      and every at in 0..@solution.size { judge.is_sound(@part, @solution[..at], @solution[at]) })
+
+  judge.verdict(@part, @solution) is :formed
+}
 
 // A puzzle is saved a day ahead, and is hidden until its morning.
 pub fn Puzzle.is_published(self, now: Moment) -> Bool { @is_closed or now >= @opens }
 
 // Whether its ranking takes solutions.
-pub fn Puzzle.is_open(self, now: Moment) -> Bool { not @is_closed and @opens <= now < @closes }
+pub fn Puzzle.is_open(self, now: Moment) -> Bool {
+  claim if now < @opens or now >= @closes { not result }
+
+  not @is_closed and @opens <= now < @closes
+}
 
 // The best score that's possible.
 pub fn Puzzle.par(self) -> Score { sequence.score(@solution) }
