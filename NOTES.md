@@ -18,3 +18,19 @@
 6. Nobody gets a head start: no part shows before its morning, and nobody sees the shop's sequence
    or another player's while the ranking is open.
 7. A part never changes once it's published, and nothing joins a day's ranking after it closes.
+
+## Other rules
+- The sheet is 2 mm thick, with no bend radius, stretch or springback. It rests on the die's
+  shoulders, and both sides rise by half of the bend's angle.
+- Touching isn't a hit: it takes an overlap of more than 0.05 mm. The sheet's edges count as rounded,
+  and so reach 1 mm past their flanges.
+- Only the swing is checked. The sheet is taken to slide in and out of the press sideways.
+- Parts have four bends on Monday and Tuesday, five on Wednesday and Thursday, and six on other days.
+  At most a quarter of the orders of those bends can work.
+- Ranks skip after a tie, as in 1, 1, 3. Within a tie, the earlier solution is listed first.
+- An earlier day's part can still be tried, for practice. Failed and practice attempts change nothing.
+- If the server is off for several days, it doesn't make up parts for the days that it missed.
+- Anyone may join. Players' names and scores are public, and their steps never are.
+- Deleting an account removes its entries from every ranking, closed ones too, and those below move
+  up.
+- Parts are prepared a day ahead, so a change of `SHOP_ZONE` takes up to two days to have its effect.

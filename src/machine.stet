@@ -1,7 +1,8 @@
 // The press brake, seen from the side. The origin is the middle of the die's opening, y is up, and
 // x runs toward the operator.
 //
-// Published parts were checked against these shapes, so a tool may shrink but must never grow.
+// Saved parts were checked against these shapes, so changing one can make their solutions or their
+// pars wrong.
 import json { Json }
 import ./geometry { Microns, Point, cosine, microns_per_mm, sine, trig_scale }
 
