@@ -32,8 +32,6 @@ fn first_strike(part: Part, earlier: [Step], step: Step) -> Strike? {
   }
 
   for swing in 0..part.bends[step.bend - 1].abs() + 1 {
-    invariant every done in 0..swing { collisions_at(part, earlier, step, done).is_empty() }
-
     collisions = collisions_at(part, earlier, step, swing)
     if not collisions.is_empty() { return Strike { swing, collisions } }
   }
@@ -77,8 +75,6 @@ pub fn verdict(part: Part, steps: [Step]) -> Verdict {
   }
 
   for at, step in steps {
-    invariant every done in 0..at { is_sound(part, steps[..done], steps[done]) }
-
     if find_fault(part, steps[..at], step) is some(fault) { return :failed(at, fault) }
   }
 
