@@ -73,3 +73,37 @@ pub fn Segment.is_within(self, gap: Microns, other: Segment) -> Bool {
     or other.passes_within(gap, @from)
     or other.passes_within(gap, @to)
 }
+
+// Whether the segment comes closer than `gap` to the solid shape that has this outline. One that
+// stays clear of the outline is wholly inside or wholly outside, so either end tells which.
+pub fn Segment.meets(self, gap: Microns, outline: [Point]) -> Bool {
+  require gap > 0
+
+  for at in 0..outline.size {
+    if @is_within(gap, edge(outline, at)) { return true }
+  }
+
+  @from.is_inside(outline)
+}
+
+// The edge of an outline that ends at its corner `at`. The last corner joins the first.
+fn edge(outline: [Point], at: Int) -> Segment {
+  Segment { from: outline[if at == 0 { outline.size - 1 } else { at - 1 }], to: outline[at] }
+}
+
+// A ray that leaves a point inside an outline crosses it an odd number of times. A point that's on
+// the outline may count as either.
+fn Point.is_inside(self, outline: [Point]) -> Bool {
+  var is_odd = false
+  for at in 0..outline.size {
+    if edge(outline, at).passes_right_of(self) { is_odd = not is_odd }
+  }
+
+  is_odd
+}
+
+// An end that's level with the point counts as below it, so a corner isn't crossed twice.
+fn Segment.passes_right_of(self, point: Point) -> Bool {
+  rises_past = @to.y > point.y
+  rises_past != (@from.y > point.y) and rises_past == (@offset(point) > 0)
+}

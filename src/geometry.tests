@@ -40,6 +40,16 @@ test "the largest coordinates don't overflow" {
   expect rising.is_within(1_500, segment(-2_000_000, 2_000_000, -1_000, 1_000))
 }
 
+test "a point in a notch is outside, even if it's level with a corner" {
+  corners: List<(Microns, Microns)> = [(0, 0), (40, 0), (40, 20), (20, 10), (0, 20)]
+  drawn = corners.map(((x, y)) => Point { x, y })
+  outline = each(drawn, drawn.reversed())
+  for (x, y) in [(20, 5), (5, 10), (35, 10), (5, 15)] { expect Point { x, y }.is_inside(outline) }
+  for (x, y) in [(20, 15), (20, 20), (-5, 0), (-5, 10), (-5, 20), (45, 10)] {
+    expect not Point { x, y }.is_inside(outline)
+  }
+}
+
 fn Segment.samples(self) -> List<(F64, F64)> {
   List.filled_by(101, i => {
     share = F64(i) / 100.0

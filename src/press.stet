@@ -79,17 +79,8 @@ pub fn flange_line(sheet: [Point], flange: Int) -> Segment {
   Segment { from: sheet[flange - 1], to: sheet[flange] }
 }
 
-// The sheet is in one piece and its bend is outside every tool, so it can't get inside one without
-// crossing the outline.
 fn hits_tool(sheet: [Point], flange: Int, obstacle: Obstacle) -> Bool {
-  line = flange_line(sheet, flange)
-  outline = obstacle.outline
-  for at, corner in outline {
-    previous = outline[if at == 0 { outline.size - 1 } else { at - 1 }]
-    if line.is_within(tool_gap, Segment { from: previous, to: corner }) { return true }
-  }
-
-  false
+  flange_line(sheet, flange).meets(tool_gap, obstacle.outline)
 }
 
 fn hits_flange(sheet: [Point], flange: Int, other: Int) -> Bool {

@@ -64,6 +64,16 @@ test "a long sheet reaches the frame, unless it's held toward the operator" {
   expect collisions_at(long, [], step(1, :top, :start), 0).is_empty()
 }
 
+test "a flange that's wholly inside a tool hits it, and one that has come out beyond it doesn't" {
+  part = Part { flanges: [35, 20, 60, 25, 40, 30, 20], bends: [45, 90, -90, 90, -90, -90] }
+  expect collisions_at(part, [], step(1, :top, :end, :acute), 0)
+    == [:with_tool(6, :frame), :with_tool(7, :frame)]
+
+  longer = Part { flanges: [20, 100, 70, 20, 20, 20], bends: [90, 90, 90, 90, 90] }
+  expect collisions_at(longer, [], step(1, :top, :end), 0)
+    == [:with_tool(3, :frame), :with_tool(4, :frame), :with_tool(5, :frame)]
+}
+
 test "a box that closes hits itself" {
   box = Part { flanges: [60, 60, 60, 60], bends: [90, 90, 90] }
   expect collisions_at(box, [step(1), step(3)], step(2), 90).has(:with_itself(1, 4))
