@@ -78,6 +78,9 @@ pub fn Segment.is_within(self, gap: Microns, other: Segment) -> Bool {
 // stays clear of the outline is wholly inside or wholly outside, so either end tells which.
 pub fn Segment.meets(self, gap: Microns, outline: [Point]) -> Bool {
   require gap > 0
+  claim result
+    == (@from.is_inside(outline)
+      or any at in 0..outline.size { @is_within(gap, edge(outline, at)) })
 
   for at in 0..outline.size {
     if @is_within(gap, edge(outline, at)) { return true }
@@ -94,6 +97,9 @@ fn edge(outline: [Point], at: Int) -> Segment {
 // A ray that leaves a point inside an outline crosses it an odd number of times. A point that's on
 // the outline may count as either.
 fn Point.is_inside(self, outline: [Point]) -> Bool {
+  claim result
+    == (range_list(0, outline.size).count(at => edge(outline, at).passes_right_of(self)) % 2 == 1)
+
   var is_odd = false
   for at in 0..outline.size {
     if edge(outline, at).passes_right_of(self) { is_odd = not is_odd }

@@ -24,12 +24,7 @@ fn first_strike(part: Part, earlier: [Step], step: Step) -> Strike? {
     collisions_at(part, earlier, step, swing).is_empty()
   }
 
-  claim if result is some(strike) {
-    strike.swing <= part.bends[step.bend - 1].abs()
-      and not strike.collisions.is_empty()
-      and strike.collisions == collisions_at(part, earlier, step, strike.swing)
-      and every swing in 0..strike.swing { collisions_at(part, earlier, step, swing).is_empty() }
-  }
+  claim if result is some(strike) { is_to_blame(part, earlier, step, :strike(strike)) }
 
   for swing in 0..part.bends[step.bend - 1].abs() + 1 {
     collisions = collisions_at(part, earlier, step, swing)
@@ -49,8 +44,26 @@ pub spec fn is_sound(part: Part, earlier: [Step], step: Step) -> Bool {
     }
 }
 
+// The step really has this fault.
+spec fn is_to_blame(part: Part, earlier: [Step], step: Step, fault: Fault) -> Bool {
+  if step.bend > part.bends.size { return fault is :no_such_bend }
+
+  match fault {
+    :no_such_bend => false
+    :already_bent => any other in earlier { other.bend == step.bend }
+    :wrong_face => (step.up is :top) != (part.bends[step.bend - 1] > 0)
+    :strike(strike) => {
+      strike.swing <= part.bends[step.bend - 1].abs()
+        and not strike.collisions.is_empty()
+        and strike.collisions == collisions_at(part, earlier, step, strike.swing)
+        and every swing in 0..strike.swing { collisions_at(part, earlier, step, swing).is_empty() }
+    }
+  }
+}
+
 pub fn find_fault(part: Part, earlier: [Step], step: Step) -> Fault? {
   claim (result is none) == is_sound(part, earlier, step)
+  claim if result is some(fault) { is_to_blame(part, earlier, step, fault) }
 
   if step.bend > part.bends.size { return :no_such_bend }
   if earlier.any(it => it.bend == step.bend) { return :already_bent }
@@ -64,8 +77,9 @@ pub fn verdict(part: Part, steps: [Step]) -> Verdict {
       and every at in 0..steps.size { is_sound(part, steps[..at], steps[at]) })
 
   // The blame goes to the first step that deserves it.
-  claim if result is :failed(blamed, _) {
+  claim if result is :failed(blamed, fault) {
     blamed < steps.size
+      and is_to_blame(part, steps[..blamed], steps[blamed], fault)
       and not is_sound(part, steps[..blamed], steps[blamed])
       and every at in 0..blamed { is_sound(part, steps[..at], steps[at]) }
   }

@@ -47,32 +47,88 @@ fn upward_turn(part: Part, earlier: [Step], step: Step, bend: Int) -> Int {
   2 * part.bends[bend - 1] * if step.up is :top { 1 } else { -1 }
 }
 
+// The sheet is 2 mm thick, and a hit is an overlap of more than 0.05 mm with a tool, or with a
+// flange that isn't joined to this one. Of two flanges that hit, the earlier is named first.
+pub spec fn is_hit(sheet: [Point], obstacles: [Obstacle], collision: Collision) -> Bool {
+  match collision {
+    :with_tool(flange, tool) => {
+      1 <= flange < sheet.size and any obstacle in obstacles {
+        obstacle.tool == tool and middle_of(sheet, flange).meets(950, obstacle.outline)
+      }
+    }
+    :with_itself(flange, other) => {
+      1 <= flange
+        and flange + 1 < other < sheet.size
+        and middle_of(sheet, flange).is_within(1_950, middle_of(sheet, other))
+    }
+  }
+}
+
+spec fn middle_of(sheet: [Point], flange: Int) -> Segment {
+  require 1 <= flange < sheet.size
+
+  Segment { from: sheet[flange - 1], to: sheet[flange] }
+}
+
 // Everything that the sheet hits, once `step` has swung this far.
 pub fn collisions_at(part: Part, earlier: [Step], step: Step, swing: Swing) -> List<Collision> {
   require step.bend <= part.bends.size
+  claim every collision: Collision {
+    result.has(collision) == is_hit(
+      profile(part, earlier, step, swing),
+      machine.obstacles(step.punch, swing),
+      collision,
+    )
+  }
 
   collisions(profile(part, earlier, step, swing), machine.obstacles(step.punch, swing))
 }
 
 fn collisions(sheet: [Point], obstacles: [Obstacle]) -> List<Collision> {
-  claim result.is_empty() == every flange in 1..sheet.size {
-    every obstacle in obstacles { not hits_tool(sheet, flange, obstacle) }
-      and every other in flange + 2..sheet.size { not hits_flange(sheet, flange, other) }
-  }
+  claim every collision: Collision { result.has(collision) == is_hit(sheet, obstacles, collision) }
 
   var found = List<Collision>()
   for flange in 1..sheet.size {
-    for obstacle in obstacles {
+    invariant every collision: Collision {
+      found.has(collision) == (is_hit(sheet, obstacles, collision) and collision.flange() < flange)
+    }
+
+    spec before = found
+    for at, obstacle in obstacles {
+      invariant every collision: Collision {
+        found.has(collision)
+          == (before.has(collision)
+            or (collision is :with_tool(hitting, _)
+              and hitting == flange
+              and is_hit(sheet, obstacles[..at], collision)))
+      }
+
       if hits_tool(sheet, flange, obstacle) { found.push(:with_tool(flange, obstacle.tool)) }
     }
 
     // The next flange is joined to this one, so it's left out.
+    spec with_tools = found
     for other in flange + 2..sheet.size {
+      invariant every collision: Collision {
+        found.has(collision)
+          == (with_tools.has(collision)
+            or (collision is :with_itself(hitting, hit)
+              and hitting == flange
+              and hit < other
+              and is_hit(sheet, obstacles, collision)))
+      }
+
       if hits_flange(sheet, flange, other) { found.push(:with_itself(flange, other)) }
     }
   }
 
   found
+}
+
+spec fn Collision.flange(self) -> Int {
+  match self {
+    :with_tool(flange, _) | :with_itself(flange, _) => flange
+  }
 }
 
 pub fn flange_line(sheet: [Point], flange: Int) -> Segment {

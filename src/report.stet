@@ -16,7 +16,45 @@ pub data Failure { step: Int, reason: Reason, angle: Int? = none, collisions: Li
 pub data Report { outcome: Outcome, failure: Failure?, score: Score }
 pub Report is Json { writes_null = true }
 
+// Nothing about the fault is changed, added or left out.
+spec fn tells(told: Failure, fault: Fault) -> Bool {
+  match fault {
+    :no_such_bend => told.reason is :no_such_bend
+    :already_bent => told.reason is :already_bent
+    :wrong_face => told.reason is :wrong_face
+    :strike(strike) => {
+      told.reason is :collision
+        and told.angle == strike.swing
+        and told.collisions.size == strike.collisions.size
+        and every at, collision in strike.collisions { names(told.collisions[at], collision) }
+    }
+  }
+}
+
+spec fn names(told: Hit, collision: Collision) -> Bool {
+  match collision {
+    :with_tool(flange, tool) => {
+      told.flange == flange and told.hits == tool.name and told.other_flange is none
+    }
+    :with_itself(flange, other) => {
+      told.flange == flange and told.hits == "sheet" and told.other_flange == other
+    }
+  }
+}
+
 pub fn describe(steps: [Step], verdict: Verdict) -> Report {
+  claim result.score == sequence.score(steps)
+  claim match verdict {
+    :formed => result.outcome is :formed and result.failure is none
+    :unfinished => result.outcome is :unfinished and result.failure is none
+    :failed(at, fault) => {
+      result.outcome is :failed
+        and result.failure is some(told)
+        and told.step == at + 1
+        and tells(told, fault)
+    }
+  }
+
   score = sequence.score(steps)
   match verdict {
     :formed => Report { outcome: :formed, failure: none, score }
