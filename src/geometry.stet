@@ -56,16 +56,20 @@ fn Segment.passes_within(self, gap: Microns, point: Point) -> Bool {
   offset * offset < i128(gap * gap) * i128(squared_length)
 }
 
+// Whether an upright or a level strip that's `gap` wide fits between the segments.
+pub fn Segment.is_apart(self, gap: Microns, other: Segment) -> Bool {
+  min(@from.x, @to.x) - max(other.from.x, other.to.x) >= gap
+    or min(other.from.x, other.to.x) - max(@from.x, @to.x) >= gap
+    or min(@from.y, @to.y) - max(other.from.y, other.to.y) >= gap
+    or min(other.from.y, other.to.y) - max(@from.y, @to.y) >= gap
+}
+
 // Whether the segments cross, or come closer than `gap` anywhere.
 pub fn Segment.is_within(self, gap: Microns, other: Segment) -> Bool {
   require gap > 0
 
   // Most pairs are far apart, and this settles them without multiplying.
-  are_apart = min(@from.x, @to.x) - max(other.from.x, other.to.x) >= gap
-    or min(other.from.x, other.to.x) - max(@from.x, @to.x) >= gap
-    or min(@from.y, @to.y) - max(other.from.y, other.to.y) >= gap
-    or min(other.from.y, other.to.y) - max(@from.y, @to.y) >= gap
-  if are_apart { return false }
+  if @is_apart(gap, other) { return false }
 
   (@separates(other.from, other.to) and other.separates(@from, @to))
     or @passes_within(gap, other.from)
@@ -112,4 +116,61 @@ fn Point.is_inside(self, outline: [Point]) -> Bool {
 fn Segment.passes_right_of(self, point: Point) -> Bool {
   rises_past = @to.y > point.y
   rises_past != (@from.y > point.y) and rises_past == (@offset(point) > 0)
+}
+
+// The rising diagonal of an upright box that holds the outline.
+pub fn box_around(outline: [Point]) -> Segment {
+  claim every corner in outline { result.holds(corner) }
+
+  var low = outline.first() else Point { x: 0, y: 0 }
+  var high = low
+  for corner in outline {
+    low = Point { x: min(low.x, corner.x), y: min(low.y, corner.y) }
+    high = Point { x: max(high.x, corner.x), y: max(high.y, corner.y) }
+  }
+
+  Segment { from: low, to: high }
+}
+
+pub spec fn Segment.holds(self, point: Point) -> Bool {
+  @from.x <= point.x <= @to.x and @from.y <= point.y <= @to.y
+}
+
+// A segment that's apart from a shape's box can't meet the shape.
+pub proof fn misses_what_is_boxed(line: Segment, gap: Microns, box: Segment, outline: [Point]) {
+  require gap > 0, line.is_apart(gap, box), every corner in outline { box.holds(corner) }
+  claim not line.meets(gap, outline)
+
+  prove every at in 0..outline.size { line.is_apart(gap, edge(outline, at)) }
+
+  if outline.size > 0 {
+    crossings_from_outside(line.from, box, outline, outline.size)
+  }
+}
+
+// From the left of the box, a ray crosses every edge that passes its level. From any other side, it
+// crosses none.
+proof fn crossings_from_outside(point: Point, box: Segment, outline: [Point], edges: Int) {
+  require not box.holds(point), every corner in outline { box.holds(corner) }
+  require 0 <= edges <= outline.size, outline.size > 0
+  decreases edges
+  claim (range_list(0, edges).count(at => edge(outline, at).passes_right_of(point)) % 2 == 1)
+    == (point.x < box.from.x
+      and edges > 0
+      and (outline[edges - 1].y > point.y) != (outline[outline.size - 1].y > point.y))
+
+  if edges > 0 {
+    crossings_from_outside(point, box, outline, edges - 1)
+    crossing_from_outside(point, box, edge(outline, edges - 1))
+  }
+}
+
+proof fn crossing_from_outside(point: Point, box: Segment, side: Segment) {
+  require not box.holds(point), box.holds(side.from), box.holds(side.to)
+  claim side.passes_right_of(point)
+    == (point.x < box.from.x and (side.from.y > point.y) != (side.to.y > point.y))
+
+  prove side.offset(point)
+    == (side.to.x - point.x) * (point.y - side.from.y)
+      + (side.from.x - point.x) * (side.to.y - point.y)
 }

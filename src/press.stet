@@ -87,6 +87,7 @@ pub fn collisions_at(part: Part, earlier: [Step], step: Step, swing: Swing) -> L
 fn collisions(sheet: [Point], obstacles: [Obstacle]) -> List<Collision> {
   claim every collision: Collision { result.has(collision) == is_hit(sheet, obstacles, collision) }
 
+  boxes = obstacles.map(it => geometry.box_around(it.outline))
   var found = List<Collision>()
   for flange in 1..sheet.size {
     invariant every collision: Collision {
@@ -103,7 +104,9 @@ fn collisions(sheet: [Point], obstacles: [Obstacle]) -> List<Collision> {
               and is_hit(sheet, obstacles[..at], collision)))
       }
 
-      if hits_tool(sheet, flange, obstacle) { found.push(:with_tool(flange, obstacle.tool)) }
+      if hits_tool(sheet, flange, obstacle, boxes[at]) {
+        found.push(:with_tool(flange, obstacle.tool))
+      }
     }
 
     // The next flange is joined to this one, so it's left out.
@@ -135,8 +138,19 @@ pub fn flange_line(sheet: [Point], flange: Int) -> Segment {
   Segment { from: sheet[flange - 1], to: sheet[flange] }
 }
 
-fn hits_tool(sheet: [Point], flange: Int, obstacle: Obstacle) -> Bool {
-  flange_line(sheet, flange).meets(tool_gap, obstacle.outline)
+// Most flanges are nowhere near most tools, which the tool's box shows at a glance.
+fn hits_tool(sheet: [Point], flange: Int, obstacle: Obstacle, box: Segment) -> Bool {
+  require 1 <= flange < sheet.size
+  proved require every corner in obstacle.outline { box.holds(corner) }
+  claim result == middle_of(sheet, flange).meets(tool_gap, obstacle.outline)
+
+  line = flange_line(sheet, flange)
+  if line.is_apart(tool_gap, box) {
+    proof geometry.misses_what_is_boxed(line, tool_gap, box, obstacle.outline)
+    return false
+  }
+
+  line.meets(tool_gap, obstacle.outline)
 }
 
 fn hits_flange(sheet: [Point], flange: Int, other: Int) -> Bool {
