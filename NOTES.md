@@ -14,7 +14,8 @@
 3. Only a sequence that makes the whole part gets a rank, and its flips and tool changes are
    counted by the service.
 4. Equal counts share a rank, and a better solution always ranks ahead of a worse one.
-5. I never lose my best solution of the day, to a worse try of mine or to anyone else.
+5. I never lose my best solution of the day, to a worse try of mine or to anyone else. Only deleting
+   my account removes it.
 6. Nobody gets a head start: no part shows before its morning, and nobody sees the shop's sequence
    or another player's while the ranking is open.
 7. A part never changes once it's published, and nothing joins a day's ranking after it closes.

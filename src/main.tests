@@ -255,6 +255,24 @@ test "a player who leaves is taken off the ranking" with scenarios {
   })
 }
 
+test "a player who leaves while sending a solution takes only their own entries" with scenarios {
+  with_server(() => {
+    (ann, bo, graded) = (sign_up("ann"), sign_up("bo"), graded_solutions())
+    _ = (attempt(ann, graded[1]), attempt(bo, graded[1]))
+    statuses = simulate(only: [], () => tasks.map_index(3, i => match i {
+      0 => ann.delete("/me").status()
+      1 => attempt(ann, graded[0]).status()
+      else => attempt(bo, graded[0]).status()
+    }))
+
+    expect statuses is [204, 200 | 401, 200]
+    wait(1m)
+    ranking = anonymous().get("/parts/today/ranking")
+    expect places(ranking) == [(1, "bo")] and ranking.int_at("players") == 1
+    expect bo.get("/parts/today/my-best").json_at("steps") == json.encode(graded[0])
+  })
+}
+
 fn set_up_player(name: Str) -> Customer {
   player = sign_up(name)
   spare = as_user(name)

@@ -43,6 +43,7 @@ pub const database = saved_state.Database<State>.new()
 // Deletes a removed member's rows. The library calls it as that member.
 pub fn State.remove_member(edit self, edit tx: Tx, _member_id: Str) {
   State { puzzles: _, entries: _ } = self  // A new table won't compile until it's listed here.
+  if tx.members.get(tx.user_id) is not none { panic("their account is gone by now") }
   _ = @entries.remove_range(:under(tx.user_id))
 }
 
@@ -100,5 +101,13 @@ pub State is saved_state.Stored {
 
     kept_only_improves = tx.keeps_rule("an entry is replaced only by a better one", only_improves)
     proved require kept_only_improves
+
+    is_member = tx.members.get(tx.user_id) is not none
+    stays = entries.all_changes(before.entries, ((player, _), _, new_row) => {
+      new_row is not none or (player == tx.user_id and not is_member)
+    })
+
+    kept_stays = tx.keeps_rule("an entry is deleted only once its player's account is", stays)
+    proved require kept_stays
   }
 }

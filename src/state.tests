@@ -1,5 +1,6 @@
 // These tests break each rule in `State.rules` on purpose. The routes never do, so nothing else
 // would notice if a rule were weakened or removed.
+import server/members
 import ./designer { Design }
 import ./machine { Punch }
 import ./samples { deep_channel, step, zed }
@@ -85,6 +86,20 @@ test "an entry is replaced only by a better one" {
   other = zed_entry(:gooseneck)
   expect not is_allowed("ann", opens, state => state.entries.put(("ann", day(1)), other))
   expect not is_allowed("bo", opens, state => state.entries.put(("bo", day(1)), other))
+}
+
+test "an entry is deleted only once its player's account is" {
+  var tx = saved_state.fake_tx("", each(opens, closes)), before = two_days()
+  cy = members.add_account(edit tx, "cy", members.no_password(), database).id
+  saved_state.act_as(edit tx, cy)
+  before.entries.insert((cy, day(1)), zed_entry(:straight))
+  var after = copy before
+  after.entries.remove((cy, day(1)))
+  saved_state.run_rules(before, after, edit tx)
+  expect tx.broken_rule?.text() == "an entry is deleted only once its player's account is"
+
+  // Ann has no account.
+  expect is_allowed("ann", tx.now, state => state.entries.remove(("ann", day(1))))
 }
 
 test "a removed member's entries are deleted, and nobody else's are" {
