@@ -1,4 +1,6 @@
 // Keeps each player's best solution of the day, and ranks them.
+part proofs/ranking
+
 import time { Date }
 import server/saved_state { Tx }
 import server/store
@@ -40,9 +42,60 @@ pub fn submit(edit state: State, tx: Tx, day: Date, steps: [Step]) -> Submitted 
   Submitted { verdict, is_new_best }
 }
 
+// The entry under `key` is that day's, and has fewer flips, or as many and fewer tool changes.
+spec fn beats(state: State, key: (Text, Date), day: Date, flips: Int, tool_changes: Int) -> Bool {
+  key.1 == day
+    and state.entries.row(key) is some(entry)
+    and (entry.score().flips < flips
+      or (entry.score().flips == flips and entry.score().tool_changes < tool_changes))
+}
+
+// A player has one entry a day, so this counts players.
+spec fn players_ahead(state: State, day: Date, flips: Int, tool_changes: Int) -> Int {
+  state.entries.contents().keys().count(key => beats(state, key, day, flips, tool_changes))
+}
+
+// The store's counts stop here, far beyond what fits in memory.
+spec fn is_countable(state: State) -> Bool { state.entries.contents().size() <= 1 << 50 }
+
 // One more than the number of players who did better that day, so ranks go 1, 1, 3.
 pub fn rank(state: State, day: Date, score: Score) -> Int {
-  1 + state.entries.all_by(it => it.standing).under(day).before((day, score)).count()
+  claim if is_countable(state) {
+    result == 1 + players_ahead(state, day, score.flips, score.tool_changes)
+  }
+
+  var ahead = 0
+  for flips in 0..score.flips {
+    invariant if is_countable(state) { ahead == players_ahead(state, day, flips, 0) }
+
+    proof one_more_flip(state, day, flips)
+    ahead += state.entries.count_by(it => it.flips, (day, flips))
+  }
+
+  for tool_changes in 0..score.tool_changes {
+    invariant if is_countable(state) {
+      ahead == players_ahead(state, day, score.flips, tool_changes)
+    }
+
+    proof one_more_tool_change(state, day, score.flips, tool_changes)
+    ahead += state.entries.count_by(it => it.counts, (day, score.flips, tool_changes))
+  }
+
+  1 + ahead
+}
+
+// A player's entry ranks ahead of any worse score.
+pub proof fn better_ranks_ahead(state: State, player: Text, day: Date, entry: Entry, worse: Score) {
+  require is_countable(state), state.entries.row((player, day)) == some(entry)
+  require not is_as_good(worse, entry.score())
+  claim rank(state, day, entry.score()) < rank(state, day, worse)
+
+  counts_more(
+    state.entries.contents().keys(),
+    key => beats(state, key, day, entry.score().flips, entry.score().tool_changes),
+    key => beats(state, key, day, worse.flips, worse.tool_changes),
+    (player, day),
+  )
 }
 
 pub fn player_count(state: State, day: Date) -> Int {
@@ -62,7 +115,20 @@ pub fn places(state: State, day: Date, wanted: Page) -> store.Page<Place> {
   }
 
   entries = state.entries.all_by(it => it.standing).under(day)
-  entries.page(wanted.from, wanted.limit, ((player_id, _), entry) => {
-    Place { rank: rank(state, day, entry.score()), player_id, score: entry.score() }
-  })
+  page =
+    entries.page(wanted.from, wanted.limit, ((player_id, _), entry) => (player_id, entry.score()))
+
+  // Ties are listed together, so a page needs only a few ranks counted.
+  var items = List<Place>()
+  for (player_id, score) in page.items {
+    place_rank = if items.last() is some(above) and above.score == score {
+      above.rank
+    } else {
+      rank(state, day, score)
+    }
+
+    items.push(Place { rank: place_rank, player_id, score })
+  }
+
+  store.Page { items, next: page.next }
 }

@@ -37,6 +37,7 @@ pub fn Score.plus(self, last: Step, next: Step) -> Score {
 }
 
 pub fn score(steps: [Step]) -> Score {
+  claim never panics
   claim result.flips == range_list(1, steps.size).count(at => {
     steps[at].up != steps[at - 1].up or steps[at].into_machine != steps[at - 1].into_machine
   })

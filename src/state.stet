@@ -22,11 +22,23 @@ pub data Entry { steps: List<Step>, at: Moment }
 pub fn Entry.score(self) -> Score { sequence.score(@steps) }
 
 // `standing` has each day's entries together, from best to worst, and the earliest first in a tie.
-pub data EntryIndexes { standing: store.Index<(Date, Score, Moment)> }
+// Ranks are counted from the other two, since a proof knows the count under a key and not that of a
+// range.
+pub data EntryIndexes {
+  standing: store.Index<(Date, Score, Moment)>,
+  flips: store.Index<(Date, Int)>,
+  counts: store.Index<(Date, Int, Int)>,
+}
 
 pub EntryIndexes is store.Indexes<(Text, Date), Entry> {
   fn add_keys(edit self, key: (Text, Date), entry: Entry) {
-    @standing.add((key.1, entry.score(), entry.at))
+    claim @flips.has((key.1, entry.score().flips))
+    claim @counts.has((key.1, entry.score().flips, entry.score().tool_changes))
+
+    (day, score) = (key.1, entry.score())
+    @standing.add((day, score, entry.at))
+    @flips.add((day, score.flips))
+    @counts.add((day, score.flips, score.tool_changes))
   }
 }
 
