@@ -8,3 +8,5 @@ limits src/main.stet
   may edit ($DATA or data) including $MORE_DATA
   // Either of these would let a change go round the rules in src/state.stet.
   nobody may use saved_state.Tx.skip_proof, saved_state.Tx.act_for
+  // A closed copy of an open puzzle would give out its solution.
+  only src/publishing, src/state may use src/puzzle.Puzzle.closed

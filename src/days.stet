@@ -21,9 +21,18 @@ pub fn find(state: State, name: Str, now: Moment) -> Published {
 // This goes by the clock alone, so a puzzle that was closed while the clock was far ahead isn't
 // taken for today's.
 fn latest_day(state: State, now: Moment) -> Date? {
+  claim if result is some(day) { has_opened(state, day, now) }
+  claim every other: Date {
+    if has_opened(state, other, now) { result is some(day) and other <= day }
+  }
+
   for row in state.puzzles.all().reversed() {
     if row.value().opens <= now { return row.key() }
   }
 
   none
+}
+
+spec fn has_opened(state: State, day: Date, now: Moment) -> Bool {
+  state.puzzles.row(day) is some(puzzle) and puzzle.opens <= now
 }

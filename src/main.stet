@@ -15,6 +15,7 @@ import ./accounts
 import ./drawing_routes
 import ./part_routes
 import ./play_routes
+import ./privacy
 import ./publishing
 import ./state { database }
 

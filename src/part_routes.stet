@@ -10,7 +10,7 @@ import ./paging { Page }
 import ./part { Angle, Length }
 import ./puzzle { Puzzle }
 import ./sequence { Score, Step }
-import ./state { database }
+import ./state { State, database }
 
 pub fn add_routes(edit router: http.Router<Text>) {
   router.read("GET /machine", show_machine)
@@ -18,8 +18,8 @@ pub fn add_routes(edit router: http.Router<Text>) {
   router.read("GET /parts/:day", show)
 }
 
-type Millimeters = Decimal(3)
-data Position is Json { x: Millimeters, y: Millimeters }
+pub type Millimeters = Decimal(3)
+pub data Position is Json { x: Millimeters, y: Millimeters }
 
 fn positions(points: [Point]) -> List<Position> {
   points.map(it => Position { x: Millimeters.units(it.x), y: Millimeters.units(it.y) })
@@ -42,7 +42,7 @@ fn tool_reply(obstacle: Obstacle) -> ToolReply {
   ToolReply { tool: obstacle.tool, outline: positions(obstacle.outline) }
 }
 
-data PartReply {
+pub data PartReply {
   day: Date,
   is_open: Bool,
   closes: Moment,
@@ -68,23 +68,33 @@ fn part_reply(day: Date, puzzle: Puzzle, now: Moment) -> PartReply {
   }
 }
 
-fn show(_: Anyone, day: Str) -> PartReply {
-  now = Clock.now()
-  found = days.find(database.state(), day, now)
+fn show(_: Anyone, day: Str) -> PartReply { named_part(database.state(), day, Clock.now()) }
+
+// privacy.stet proves that this keeps the secrets, so put any new logic here and not in `show`.
+pub fn named_part(state: State, name: Str, now: Moment) -> PartReply {
+  found = days.find(state, name, now)
   part_reply(found.day, found.puzzle, now)
 }
 
 data PartsReply { parts: List<PartReply>, next: Text? }
 PartsReply is Json { writes_null = true }
 
-// The newest comes first.
 fn list(_: Anyone, request: Request, wanted: Page) -> PartsReply {
   now = Clock.now()
-  database.read(request, state => {
-    page = state.puzzles.all().reversed().page(wanted.from, wanted.limit, (day, puzzle) => {
-      if puzzle.is_published(now) { some(part_reply(day, puzzle, now)) } else { none }
-    })
+  database.read(request, state => newest_parts(state, wanted, now))
+}
 
-    PartsReply { parts: page.items, next: page.next }
+fn newest_parts(state: State, wanted: Page, now: Moment) -> PartsReply {
+  // It lists no part before its morning, and shows no more of one than its own route does.
+  claim every listed in result.parts {
+    state.puzzles.row(listed.day) is some(puzzle)
+      and (puzzle.opens <= now or puzzle.is_closed)
+      and listed == part_reply(listed.day, puzzle, now)
+  }
+
+  page = state.puzzles.all().reversed().page(wanted.from, wanted.limit, (day, puzzle) => {
+    if puzzle.is_published(now) { some(part_reply(day, puzzle, now)) } else { none }
   })
+
+  PartsReply { parts: page.items, next: page.next }
 }
