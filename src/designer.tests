@@ -1,5 +1,5 @@
 import ./machine { Punch }
-import ./sequence { SheetEnd }
+import ./sequence { Face, Score, SheetEnd }
 
 test "designs vary, can be made, and use every punch between them" {
   var rng = random.new(7), parts = Set<Text>(), punches = Set<Text>()
@@ -16,26 +16,71 @@ test "designs vary, can be made, and use every punch between them" {
   expect parts.size == 30 and punches.size == Punch.all.size
 }
 
-// Counts the orders that go on from `start` to the finished part, by asking the judge alone.
-fn count_orders(part: Part, start: [Step]) -> Int {
-  if start.size == part.bends.size { return 1 }
+// The steps that the judge passes after each set of bends. The sheet's shape doesn't depend on how
+// those were made, so it's asked only once for a set.
+type Choices { part: Part, known: Map<List<Int>, List<Step>> = Map() }
 
-  var total = 0
-  for bend in 1..=part.bends.size {
-    up = judge.inside_face(part.bends[bend - 1])
-    choices = SheetEnd.all.flat_map(into_machine => {
-      Punch.all.map(punch => Step { bend, up, into_machine, punch })
-    })
+fn Choices.after(edit self, start: [Step]) -> List<Step> {
+  made = start.map(it => Int(it.bend)).sorted()
+  if @known.get(made) is some(steps) { return steps }
 
-    if choices.first_where(it => judge.find_fault(part, start, it) is none) is some(step) {
-      total += count_orders(part, start + [step])
+  var steps = List<Step>()
+  for bend in 1..=@part.bends.size {
+    for up in Face.all {
+      for into_machine in SheetEnd.all {
+        for punch in Punch.all {
+          step = Step { bend, up, into_machine, punch }
+          if judge.find_fault(@part, start, step) is none { steps.push(step) }
+        }
+      }
     }
   }
+
+  @known[made] = steps
+  steps
+}
+
+// Counts the orders that go on from `start` to the finished part.
+fn Choices.count_orders(edit self, start: [Step]) -> Int {
+  if start.size == @part.bends.size { return 1 }
+
+  var total = 0, steps = @after(start)
+  steps.dedup_by(it => it.bend)
+  for step in steps { total += @count_orders(start + [step]) }
 
   total
 }
 
-test "at most a quarter of a design's orders work" {
-  var rng = random.new(each(0..10))
-  expect 1 <= count_orders(design(edit rng, 4).part, []) <= 6
+// Tries every way to go on from `start`, until it's no better than `limit`.
+fn Choices.can_beat(edit self, limit: Score, start: [Step]) -> Bool {
+  if sequence.score(start) >= limit { return false }
+  if start.size == @part.bends.size { return true }
+
+  for step in @after(start) {
+    if @can_beat(limit, start + [step]) { return true }
+  }
+
+  false
+}
+
+fn check_design(seed: u64, bend_count: BendCount) {
+  var rng = random.new(seed)
+  made = design(edit rng, bend_count)
+  var choices = Choices { part: made.part }
+  expect 1 <= choices.count_orders([]) <= [24, 120, 720][bend_count - 4] / 4
+
+  // The same search does find a sequence that equals par.
+  par = sequence.score(made.solution)
+  expect not choices.can_beat(par, [])
+  expect choices.can_beat(Score { ..par, tool_changes: par.tool_changes + 1 }, [])
+}
+
+test "no sequence beats a design's par, and at most a quarter of its orders work" {
+  set_time_limit(120s)
+  check_design(u64(each(0..20)), each(4, 5, 6))
+}
+
+test "the same holds of any design" (seed: u64, bend_count: BendCount) {
+  set_time_limit(120s)
+  check_design(seed, bend_count)
 }
