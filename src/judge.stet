@@ -2,7 +2,7 @@
 import ./machine { Swing }
 import ./part { Angle, Part }
 import ./press { Collision, collisions_at }
-import ./sequence { Face, Step }
+import ./sequence { Face, Step, bends_of }
 
 // The first angle of a swing at which the sheet hits something, and all that it hits there.
 pub data Strike { swing: Swing, collisions: List<Collision> }
@@ -101,4 +101,11 @@ pub proof fn no_bend_is_skipped(part: Part, steps: [Step], bend: Int) {
   claim any step in steps { step.bend == bend }
 
   pigeonhole_in_range(steps, step => step.bend, 1, part.bends.size + 1)
+}
+
+// Whether a step can be made depends on which bends came before it, and not on how or in what
+// order.
+pub proof fn only_the_bends_matter(part: Part, one: [Step], other: [Step], step: Step) {
+  require bends_of(one) == bends_of(other), is_sound(part, one, step)
+  claim is_sound(part, other, step)
 }

@@ -2,7 +2,7 @@
 import ./geometry { Microns, Point, Segment, microns_per_mm }
 import ./machine { Obstacle, Swing, Tool, half_thickness }
 import ./part { Part }
-import ./sequence { Step }
+import ./sequence { BendNumber, BendSet, Step, has_bend }
 
 // The sheet rests on the die and the punch rests on the sheet, so touching can't be a hit. It takes
 // an overlap of more than this many micrometers, which is far more than rounding can cause.
@@ -19,17 +19,23 @@ pub type Collision = with_tool(flange: Int, tool: Tool) | with_itself(flange: In
 pub fn profile(part: Part, earlier: [Step], step: Step, swing: Swing) -> List<Point> {
   require step.bend <= part.bends.size
 
+  lay_out(part, sequence.bends_made(earlier), step, swing)
+}
+
+fn lay_out(part: Part, made: BendSet, step: Step, swing: Swing) -> List<Point> {
+  require step.bend <= part.bends.size
+
   // Each side is laid out from the punch as if it lay toward the operator.
   var points = List.filled(part.flanges.size + 1, machine.bend_point(swing))
   var direction: Int = swing
   for at in step.bend..part.flanges.size {
-    direction += upward_turn(part, earlier, step, at)
+    direction += upward_turn(part, made, step, at)
     points[at + 1] = points[at].toward(direction, part.flanges[at] * microns_per_mm)
   }
 
   direction = swing
   for at in reverse 1..step.bend + 1 {
-    direction += upward_turn(part, earlier, step, at)
+    direction += upward_turn(part, made, step, at)
     points[at - 1] = points[at].toward(direction, part.flanges[at - 1] * microns_per_mm)
   }
 
@@ -42,8 +48,8 @@ pub fn profile(part: Part, earlier: [Step], step: Step, swing: Swing) -> List<Po
 }
 
 // How far an earlier step has turned the sheet at `bend`, in half degrees toward the punch's side.
-fn upward_turn(part: Part, earlier: [Step], step: Step, bend: Int) -> Int {
-  if not earlier.any(it => it.bend == bend) { return 0 }
+fn upward_turn(part: Part, made: BendSet, step: Step, bend: BendNumber) -> Int {
+  if not has_bend(made, bend) { return 0 }
   2 * part.bends[bend - 1] * if step.up is :top { 1 } else { -1 }
 }
 

@@ -6,14 +6,10 @@ import server/saved_state { Tx }
 import server/store
 import ./judge { Verdict }
 import ./paging { Page }
-import ./sequence { Score, Step }
+import ./sequence { Score, Step, is_as_good }
 import ./state { Entry, State }
 
 pub data Submitted { verdict: Verdict, is_new_best: Bool }
-
-spec fn is_as_good(a: Score, b: Score) -> Bool {
-  a.flips < b.flips or (a.flips == b.flips and a.tool_changes <= b.tool_changes)
-}
 
 // Judges the steps, and enters them for the player who's making the change if they're the best that
 // they've sent while the day is open.

@@ -21,11 +21,41 @@ pub type Steps = List<Step> where 1 <= it.size <= max_bends
 // It may stop short of the finished part, to try out a beginning.
 pub data Attempt is Json { steps: Steps }
 
+// A set of bends has a bit for each. It's all that the sheet's shape depends on.
+pub type BendSet = Int where 0 <= it < 1 << max_bends
+
+pub fn with_bend(set: BendSet, bend: BendNumber) -> BendSet { set | (1 << (bend - 1)) }
+
+pub fn has_bend(set: BendSet, bend: BendNumber) -> Bool { set & (1 << (bend - 1)) != 0 }
+
+pub spec fn bends_of(steps: [Step]) -> BendSet {
+  claim every bend: BendNumber {
+    has_bend(result, bend) == any step in steps { step.bend == bend }
+  }
+
+  last = steps.last() else return 0
+  with_bend(bends_of(steps[..steps.size - 1]), last.bend)
+}
+
+pub fn bends_made(steps: [Step]) -> BendSet {
+  claim never panics
+  claim result == bends_of(steps)
+
+  var set: BendSet = 0
+  for step in steps { set = with_bend(set, step.bend) }
+
+  set
+}
+
 // The first step's facing and punch are free, and so are in neither count.
 pub data Score is Json { flips: Size, tool_changes: Size }
 
 // The lesser score is the better one, so flips count before tool changes.
 pub Score is Ordered
+
+pub spec fn is_as_good(a: Score, b: Score) -> Bool {
+  a.flips < b.flips or (a.flips == b.flips and a.tool_changes <= b.tool_changes)
+}
 
 // The score once `next` has been added to a sequence that ends with `last`.
 pub fn Score.plus(self, last: Step, next: Step) -> Score {
