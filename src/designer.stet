@@ -17,6 +17,7 @@ const usual_lengths: List<Length> = [20, 20, 25, 25, 30, 30, 35, 40, 45, 50, 60,
 
 pub fn design(edit rng: Rng, bend_count: BendCount) -> Design {
   claim judge.verdict(result.part, result.solution) is :formed
+  claim solver.is_unbeatable(result.part, sequence.score(result.solution))
 
   loop {
     part = draw_part(edit rng, bend_count)

@@ -2,42 +2,57 @@
 //
 // To be quick, it looks at only some of the angles that the judge does. So it may propose a
 // sequence that the judge fails, but if the judge passes it, no sequence has a better score.
-import ./judge { inside_face }
+part proofs/solver
+
+import ./judge { inside_face, is_sound }
 import ./machine { Punch }
 import ./part { Part }
 import ./press { collisions_at }
-import ./sequence { BendNumber, Score, SheetEnd, Step }
+import ./sequence { BendNumber, BendSet, Score, SheetEnd, Step, bends_of, is_as_good, with_bend }
 
 const degrees_between_looks = 30
 
 // `open_orders` is how many orders of the bends looked possible, with some facings and punches.
 pub data Proposal { steps: List<Step>, open_orders: Int }
 
-data Route { steps: List<Step>, score: Score }
+type Route { steps: List<Step>, score: Score }
+  claim @score == sequence.score(@steps)
 
 // What's known about having made one set of bends. The sheet's shape doesn't depend on their order,
 // so all that matters of a route here is its score and its last setup.
 data Stage { routes: List<Route> = [], orders: Int = 0 }
 
+// No sequence that makes the part has a better score.
+pub spec fn is_unbeatable(part: Part, par: Score) -> Bool {
+  every rival: List<Step> {
+    if judge.verdict(part, rival) returns :formed { is_as_good(par, sequence.score(rival)) }
+  }
+}
+
 // Returns none if the part can't be made.
 pub fn propose(part: Part) -> Proposal? {
-  // A stage's index has a bit for each bend that's made.
+  claim if result is some(proposal) { is_unbeatable(part, sequence.score(proposal.steps)) }
+  claim every rival: List<Step> {
+    if judge.verdict(part, rival) returns :formed { result is not none }
+  }
+
+  // A stage's index is the set of bends that are made.
   var stages = List.filled(1 << part.bends.size, Stage {})
   stages[0] = Stage { routes: [Route { steps: [], score: sequence.score([]) }], orders: 1 }
 
   for made in 0..stages.size - 1 {
-    stage = replace(edit stages[made], Stage {})
-    earlier = (stage.routes.first() else continue).steps
-    for bend in 1..part.bends.size + 1 {
-      next = made | (1 << (bend - 1))
-      if next == made { continue }
+    invariant is_in_order(part, stages)
+    invariant every done in 0..made { is_explored(part, stages, done) }
 
-      steps = likely_steps(part, earlier, bend)
-      if not steps.is_empty() { stages[next].orders += stage.orders }
-      for step in steps {
-        stages[next].routes.push(best_route_through(stage.routes, step))
-      }
+    explore(part, edit stages, made)
+  }
+
+  prove every rival: List<Step> {
+    if judge.verdict(part, rival) returns :formed {
+      is_matched(stages[stages.size - 1].routes, rival)
     }
+  } by {
+    finish_is_matched(part, stages, rival)
   }
 
   finished = stages[stages.size - 1]
@@ -45,7 +60,37 @@ pub fn propose(part: Part) -> Proposal? {
   Proposal { steps: best.steps, open_orders: finished.orders }
 }
 
+// Takes every step that looks possible from one stage to a later one.
+fn explore(part: Part, edit stages: List<Stage>, made: BendSet) {
+  proved require is_in_order(part, stages) and made < stages.size
+  claim is_in_order(part, stages) and only_adds_after(old stages, stages, made)
+  claim is_explored(part, stages, made)
+
+  stage = copy stages[made]
+  earlier = (stage.routes.first() else return).steps
+  for bend in 1..part.bends.size + 1 {
+    invariant is_in_order(part, stages) and only_adds_after(old stages, stages, made)
+    invariant every step: Step {
+      if step.bend < bend and is_sound(part, earlier, step) { is_taken(stages, made, step) }
+    }
+
+    next = with_bend(made, bend)
+    if next == made { continue }
+
+    proof stays_in_the_part(part, made, bend)
+    steps = likely_steps(part, earlier, bend)
+    if not steps.is_empty() { stages[next].orders += stage.orders }
+    stages[next].routes.append(steps.map(step => best_route_through(stage.routes, step)))
+  }
+}
+
 fn likely_steps(part: Part, earlier: [Step], bend: BendNumber) -> List<Step> {
+  require bend <= part.bends.size
+  claim every step in result { step.bend == bend }
+  claim every step: Step {
+    if step.bend == bend and is_sound(part, earlier, step) { result.has(step) }
+  }
+
   var steps = List<Step>()
   for into_machine in SheetEnd.all {
     for punch in Punch.all {
@@ -59,6 +104,8 @@ fn likely_steps(part: Part, earlier: [Step], bend: BendNumber) -> List<Step> {
 
 // Begins at the finished angle, where most hits are.
 fn looks_clear(part: Part, earlier: [Step], step: Step) -> Bool {
+  claim if is_sound(part, earlier, step) { result }
+
   var swing = part.bends[step.bend - 1].abs()
   while collisions_at(part, earlier, step, swing).is_empty() {
     if swing == 0 { return true }
@@ -69,10 +116,18 @@ fn looks_clear(part: Part, earlier: [Step], step: Step) -> Bool {
 }
 
 fn best_route_through(routes: [Route], step: Step) -> Route {
+  claim any route in routes { result.steps == route.steps + [step] }
+  claim every route in routes { continues_as_well(result, route, step) }
+
   route = routes.min_by(it => it.score_with(step)) else panic("a stage that's reached has a route")
-  Route { steps: route.steps + [step], score: route.score_with(step) }
+  steps = route.steps + [step]
+  proof score_grows(steps)
+  Route { steps, score: route.score_with(step) }
 }
 
 fn Route.score_with(self, step: Step) -> Score {
+  claim result.flips == @score.flips + flips_after(@steps.last(), step)
+  claim result.tool_changes == @score.tool_changes + tool_changes_after(@steps.last(), step)
+
   if @steps.last() is some(last) { @score.plus(last, step) } else { @score }
 }

@@ -6,6 +6,7 @@ import server/store
 import ./judge
 import ./puzzle { Puzzle }
 import ./sequence { Score, Step }
+import ./solver
 
 pub data PuzzleIndexes { closes: store.Due }
 
@@ -75,6 +76,15 @@ pub State is saved_state.Stored {
     kept_can_be_made =
       tx.keeps_rule("a part is saved only with a sequence that makes it", can_be_made)
     proved require kept_can_be_made
+
+    // This is only proved, since checking it would take another search.
+    if not tx.skips_proof {
+      proved require every day: Date {
+        if before.puzzles.row(day) is none and puzzles.row(day) is some(added) {
+          solver.is_unbeatable(added.part, added.par())
+        }
+      }
+    }
 
     only_closes = puzzles.all_changes(before.puzzles, (_, old_row, new_row) => {
       if old_row is some(earlier) { new_row == some(earlier.closed()) } else { true }

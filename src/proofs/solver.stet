@@ -1,0 +1,119 @@
+// Why the search misses no better sequence. Each start of a sequence that the judge passes is
+// matched by a route with the same bends and the same last step, whose score is as good.
+part of solver
+
+spec fn flips_after(last: Step?, next: Step) -> Int {
+  if last is some(it) and (it.up != next.up or it.into_machine != next.into_machine) {
+    1
+  } else {
+    0
+  }
+}
+
+spec fn tool_changes_after(last: Step?, next: Step) -> Int {
+  if last is some(it) and it.punch != next.punch { 1 } else { 0 }
+}
+
+// `later` ends with `step`, and is as good as taking that after `route`.
+spec fn continues_as_well(later: Route, route: Route, step: Step) -> Bool {
+  flips = route.score.flips + flips_after(route.steps.last(), step)
+  tool_changes = route.score.tool_changes + tool_changes_after(route.steps.last(), step)
+  later.steps.last() == some(step)
+    and (later.score.flips < flips
+      or (later.score.flips == flips and later.score.tool_changes <= tool_changes))
+}
+
+// There's a stage for each set of bends, the first has the empty route, and each has its own
+// routes.
+spec fn is_in_order(part: Part, stages: [Stage]) -> Bool {
+  stages.size == 1 << part.bends.size
+    and (any route in stages[0].routes { route.steps.is_empty() })
+    and every made in 0..stages.size {
+      every route in stages[made].routes { bends_of(route.steps) == made }
+    }
+}
+
+spec fn only_adds_after(before: [Stage], after: [Stage], made: Int) -> Bool {
+  after.size == before.size and every at in 0..after.size {
+    (at > made or after[at].routes == before[at].routes)
+      and every route in before[at].routes { after[at].routes.has(route) }
+  }
+}
+
+spec fn is_taken(stages: [Stage], made: BendSet, step: Step) -> Bool {
+  next = with_bend(made, step.bend)
+  made < next < stages.size and any later in stages[next].routes {
+    every route in stages[made].routes { continues_as_well(later, route, step) }
+  }
+}
+
+spec fn is_explored(part: Part, stages: [Stage], made: Int) -> Bool {
+  0 <= made < min(stages.size, 256) and every step: Step {
+    if stages[made].routes.first() is some(first) and is_sound(part, first.steps, step) {
+      is_taken(stages, made, step)
+    }
+  }
+}
+
+spec fn is_matched(routes: [Route], start: List<Step>) -> Bool {
+  any route in routes {
+    route.steps.last() == start.last() and is_as_good(route.score, sequence.score(start))
+  }
+}
+
+proof fn stays_in_the_part(part: Part, made: BendSet, bend: BendNumber) {
+  require made < 1 << part.bends.size, bend <= part.bends.size
+  claim made <= with_bend(made, bend) < 1 << part.bends.size
+}
+
+proof fn score_grows(steps: List<Step>) {
+  require steps.size > 0
+  claim sequence.score(steps).flips
+    == sequence.score(steps[..steps.size - 1]).flips
+      + flips_after(steps[..steps.size - 1].last(), steps[steps.size - 1])
+  claim sequence.score(steps).tool_changes
+    == sequence.score(steps[..steps.size - 1]).tool_changes
+      + tool_changes_after(steps[..steps.size - 1].last(), steps[steps.size - 1])
+}
+
+proof fn start_is_matched(part: Part, stages: [Stage], rival: List<Step>, size: Int) {
+  require is_in_order(part, stages),
+    every made in 0..stages.size - 1 { is_explored(part, stages, made) }
+  require 0 <= size <= rival.size,
+    every at in 0..rival.size { is_sound(part, rival[..at], rival[at]) }
+  decreases size
+  claim bends_of(rival[..size]) < stages.size
+    and is_matched(stages[bends_of(rival[..size])].routes, rival[..size])
+
+  if size > 0 {
+    start_is_matched(part, stages, rival, size - 1)
+    (start, step) = (rival[..size - 1], rival[size - 1])
+    made = bends_of(start)
+    prove bends_of(rival[..size]) == with_bend(made, step.bend)
+    prove not sequence.has_bend(made, step.bend)
+    stays_in_the_part(part, made, step.bend)
+    prove made < with_bend(made, step.bend)
+    judge.only_the_bends_matter(part, start, stages[made].routes[0].steps, step)
+    prove is_taken(stages, made, step)
+    score_grows(rival[..size])
+  }
+}
+
+proof fn finish_is_matched(part: Part, stages: [Stage], rival: List<Step>) {
+  require is_in_order(part, stages),
+    every made in 0..stages.size - 1 { is_explored(part, stages, made) }
+  require judge.verdict(part, rival) is :formed
+  claim is_matched(stages[stages.size - 1].routes, rival)
+
+  start_is_matched(part, stages, rival, rival.size)
+  prove every bend in 1..part.bends.size + 1 { sequence.has_bend(bends_of(rival), bend) } by {
+    judge.no_bend_is_skipped(part, rival, bend)
+  }
+
+  is_full(bends_of(rival), part.bends.size)
+}
+
+proof fn is_full(set: BendSet, count: BendNumber) {
+  require set < 1 << count, every bend in 1..count + 1 { sequence.has_bend(set, bend) }
+  claim set == (1 << count) - 1
+}
