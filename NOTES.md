@@ -36,3 +36,6 @@
 - Deleting an account removes its entries from every ranking, closed ones too, and those below move
   up.
 - Parts are prepared a day ahead, so a change of `SHOP_ZONE` takes up to two days to have its effect.
+- The server won't start if it fails a saved part's solution, or finds a sequence that beats the par
+  of a day that isn't over, as it may after a tool's shape is changed. Go back to the earlier build,
+  or start on a new `DATA` folder.

@@ -2,7 +2,8 @@
 // x runs toward the operator.
 //
 // Saved parts were checked against these shapes, so changing one can make their solutions or their
-// pars wrong.
+// pars wrong. A test compares them with swing_model.tests, and the server won't start on a saved
+// part that they spoil.
 import json { Json }
 import ./geometry { Microns, Point, cosine, microns_per_mm, sine, trig_scale }
 

@@ -35,6 +35,8 @@ fn sign_in(request: http.SignInRequest) -> auth.SignIn<Text> {
 // HOSTS lists the names that the server answers to, DATA is the folder for its data, and SHOP_ZONE
 // says when it's morning.
 fn main() {
+  claim before http.serve { publishing.check_saved_parts returned _ }
+
   system.private_file_modes()  // so that this machine's other users can't read what it saves
   host = settings.host("HOST") else "127.0.0.1"
   port = settings.port("PORT") else 8080
@@ -46,6 +48,8 @@ fn main() {
   // Check the settings first, since opening the data may upgrade it, and that can't be undone.
   http_config.validate(host)
   with saved_state.Store = database.open(), settings.Given = settings.give(shop_zone) {
+    publishing.check_saved_parts(database.state())
+
     // If this fails, as on a full disk, what's stored can still be served. A job tries again.
     database.change(rules.no_caller(), publishing.prepare) catch e {
       Log.line("couldn't prepare puzzles: {e}")

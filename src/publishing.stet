@@ -1,4 +1,5 @@
 // Has a puzzle ready for each morning, and closes it the next.
+import error
 import random
 import settings
 import time { Date, TimeOfDay }
@@ -7,7 +8,10 @@ import server/http
 import server/jobs
 import server/saved_state { Tx }
 import ./designer { BendCount }
+import ./judge
 import ./puzzle { Puzzle }
+import ./sequence
+import ./solver
 import ./state { State, database }
 
 const opening_time = TimeOfDay { hour: 6, minute: 0, second: 0, ms: 0 }
@@ -31,6 +35,31 @@ pub fn prepare(edit state: State, edit tx: Tx) {
     puzzle = Puzzle(design, morning(shop_zone, day), morning(shop_zone, day_after(day)))
     state.puzzles.insert(day, puzzle)
   }
+}
+
+// Saved parts were checked by the build that saved them, whose tools may have been different. A
+// part can't be changed, so a build that would spoil one has to fail before it serves anything.
+pub fn check_saved_parts(state: State) {
+  claim every day: Date {
+    if succeeds and state.puzzles.row(day) is some(puzzle) { puzzle.has_checked_solution() }
+  }
+
+  for row in state.puzzles.all() {
+    (day, puzzle) = (row.key(), row.value())
+    if not puzzle.has_checked_solution() {
+      fail error.other("this build fails the saved solution of {day}. Have the tools changed?")
+    }
+
+    // Searching every old part again would make each start slower than the last.
+    if not puzzle.is_closed and finds_better_than_par(puzzle) {
+      fail error.other("this build beats the saved par of {day}. Have the tools changed?")
+    }
+  }
+}
+
+fn finds_better_than_par(puzzle: Puzzle) -> Bool {
+  steps = (solver.propose(puzzle.part) else return false).steps
+  sequence.score(steps) < puzzle.par() and judge.verdict(puzzle.part, steps) is :formed
 }
 
 fn close(edit state: State, edit tx: Tx, day: Date) {

@@ -1,4 +1,7 @@
 import tzdata
+import ./designer { Design }
+import ./samples { deep_channel, step }
+import ./sequence { Step }
 
 fn moment(text: Str) -> Moment { time.parse(text) else panic("that's a time") }
 
@@ -23,4 +26,40 @@ test "every hour of a year is in its day" {
     day = shop_day(shop_zone, now)
     expect morning(shop_zone, day) <= now < morning(shop_zone, day_after(day))
   }
+}
+
+// Three days of channels, the second of which was saved with `solution`.
+fn saved_channels(solution: [Step], is_closed: Bool) -> State {
+  var state = State {}
+  for number in 1..=3 {
+    day = Date.of(2027, 3, number) else panic("that's a date")
+    design = Design {
+      part: deep_channel(),
+      solution: if number == 2 { solution } else { best_channel() },
+    }
+
+    puzzle = Puzzle(design, day.start_of_day(), day.start_of_day() + 24h)
+    state.puzzles.insert(day, if is_closed { puzzle.closed() } else { puzzle })
+  }
+
+  state
+}
+
+fn best_channel() -> List<Step> {
+  [step(1, :top, :end, :gooseneck), step(2, :top, :end, :gooseneck)]
+}
+
+test "saved parts are accepted only if their solutions still make them" {
+  is_closed = each(false, true)
+  expect check_saved_parts(State {}) succeeds
+  expect check_saved_parts(saved_channels(best_channel(), is_closed)) succeeds
+
+  // This would have passed with a thinner punch.
+  expect check_saved_parts(saved_channels([step(1), step(2)], is_closed)) fails error.Error { .. }
+}
+
+test "a saved par that can now be beaten is refused, unless its day is over" {
+  wasteful = [step(1, :top, :end), step(2, :top, :end, :gooseneck)]
+  expect check_saved_parts(saved_channels(wasteful, is_closed: false)) fails error.Error { .. }
+  expect check_saved_parts(saved_channels(wasteful, is_closed: true)) succeeds
 }
