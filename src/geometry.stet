@@ -141,8 +141,6 @@ pub proof fn misses_what_is_boxed(line: Segment, gap: Microns, box: Segment, out
   require gap > 0, line.is_apart(gap, box), every corner in outline { box.holds(corner) }
   claim not line.meets(gap, outline)
 
-  prove every at in 0..outline.size { line.is_apart(gap, edge(outline, at)) }
-
   if outline.size > 0 {
     crossings_from_outside(line.from, box, outline, outline.size)
   }
@@ -170,6 +168,7 @@ proof fn crossing_from_outside(point: Point, box: Segment, side: Segment) {
   claim side.passes_right_of(point)
     == (point.x < box.from.x and (side.from.y > point.y) != (side.to.y > point.y))
 
+  // So the offset has the sign of the ends' distances to the right, weighted by their heights.
   prove side.offset(point)
     == (side.to.x - point.x) * (point.y - side.from.y)
       + (side.from.x - point.x) * (side.to.y - point.y)

@@ -85,13 +85,6 @@ pub proof fn better_ranks_ahead(state: State, player: Text, day: Date, entry: En
   require is_countable(state), state.entries.row((player, day)) == some(entry)
   require not is_as_good(worse, entry.score())
   claim rank(state, day, entry.score()) < rank(state, day, worse)
-
-  counts_more(
-    state.entries.contents().keys(),
-    key => beats(state, key, day, entry.score().flips, entry.score().tool_changes),
-    key => beats(state, key, day, worse.flips, worse.tool_changes),
-    (player, day),
-  )
 }
 
 pub fn player_count(state: State, day: Date) -> Int {

@@ -68,12 +68,3 @@ proof fn grows_by<T: Exact>(all: [T], narrower: fn(T) -> Bool, wider: fn(T) -> B
   pigeonhole(added, it => it, among)
   pigeonhole(among, it => it, added)
 }
-
-proof fn counts_more<T: Exact>(all: [T], narrower: fn(T) -> Bool, wider: fn(T) -> Bool, extra: T) {
-  require all.has(extra), wider(extra), not narrower(extra)
-  require every item in all {
-    if narrower(item) { wider(item) }
-  }
-
-  claim all.count(narrower) < all.count(wider)
-}

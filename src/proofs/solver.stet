@@ -89,10 +89,8 @@ proof fn start_is_matched(part: Part, stages: [Stage], rival: List<Step>, size: 
     start_is_matched(part, stages, rival, size - 1)
     (start, step) = (rival[..size - 1], rival[size - 1])
     made = bends_of(start)
-    prove bends_of(rival[..size]) == with_bend(made, step.bend)
     prove not sequence.has_bend(made, step.bend)
     stays_in_the_part(part, made, step.bend)
-    prove made < with_bend(made, step.bend)
     judge.only_the_bends_matter(part, start, stages[made].routes[0].steps, step)
     prove is_taken(stages, made, step)
     score_grows(rival[..size])
