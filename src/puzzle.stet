@@ -55,5 +55,8 @@ pub fn Puzzle.revealed_solution(self) -> List<Step>? {
   claim every now: Moment { result is none or not @is_open(now) }
   claim (result is not none) == @is_closed
 
+  // It's the one that was checked, and it shows that par can be reached.
+  claim if result is some(steps) { steps == @solution and sequence.score(steps) == @par() }
+
   if @is_closed { @solution } else { none }
 }

@@ -14,6 +14,9 @@ pub data Submitted { verdict: Verdict, is_new_best: Bool }
 // Judges the steps, and enters them for the player who's making the change if they're the best that
 // they've sent while the day is open.
 pub fn submit(edit state: State, tx: Tx, day: Date, steps: [Step]) -> Submitted {
+  claim state.puzzles.get(day) is some(puzzle)
+    and result.verdict == judge.verdict(puzzle.part, steps)
+
   // A solution that's sent in time is never lost: the player is left with one that's as good.
   claim if state.puzzles.get(day) is some(puzzle)
       and not puzzle.is_closed
