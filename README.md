@@ -63,22 +63,20 @@ best solution of the day is the one that's ranked.
 is the `next` of the page before.
 
 ## What's proved, and what's only tested
-**Proved,** assuming that the store works as documented and that the calls return:
-- A sequence is judged `formed` exactly when it makes every bend once, with the right face up, and
-  no collision is found at any whole degree of any swing. A failure names the first step at fault.
-- No part is saved without a sequence that's judged `formed`. A saved part never changes or goes
-  away, and its day never closes early.
-- Only a sequence that's judged `formed` enters a ranking, and only while its day is open. A player
-  who sends one in time is left with one at least as good, which only a better one replaces, and
-  which no other player can change.
-- Flips and tool changes are counted as described above, and equal counts share a rank.
-- A puzzle gives out the shop's solution only once it can never take another entry.
+The proofs assume that the store works as documented, and that the calls return.
 
-The rules about what's saved are also checked on every change.
+| Rule | Proved | Where the proof stops, and tests go on |
+|-|-|-|
+| Judging | A sequence is `formed` exactly when it makes every bend once, with the right face up, and no collision is found at any whole degree. A failure names the first step at fault and a true reason. A collision has its first angle, and lists exactly the flanges, tools and pairs of flanges that are found to overlap there. | Where the sheet and the tools lie, and whether two shapes overlap. Those are compared with a separate model at every degree, on over 1,000 drawn parts, to within 0.015 mm. |
+| Parts | No part is saved without a sequence that's judged `formed`. A saved part never changes or goes away, and its day never closes early. | That a part appears each morning at six, and that its order matters. |
+| Par | `par` is the score of the shop's sequence, and no sequence that's judged `formed` beats it. | It holds for the tools of the build that saved the part. |
+| Entries | Only a sequence that's judged `formed` enters a ranking, and only while its day is open. A player who sends one in time is left with one at least as good. Only a better one of theirs replaces it, and it's deleted only once their account is. | That deleting an account does remove its entries, and that entries survive crashes and power failures. |
+| Ranks | Flips and tool changes are counted as described above. A rank is one more than the number of players who did better that day, so equal counts share a rank and a better score ranks ahead. | Which players a page lists, with which scores and in what order, and that each route sends the right player's rank. |
+| Tomorrow's part | Looking up a day gives the same puzzle, or the same refusal, whatever part is waiting for its morning. The list of parts has none that's waiting. | That every route goes through that lookup, and the list's `next`. All the routes are tested to reply alike with two different parts waiting. |
+| The shop's sequence | It's given out only once its puzzle can never take another entry. Until then, `GET /parts/:day` shows the same for any sequence with that score. | The other routes, which are tested in the same way. Nothing checks how long a reply takes. |
 
-**Only tested:**
-- Finding collisions: where the sheet and the tools are at each angle, and whether they overlap.
-- That a part appears each morning and not before, that its order matters, and that `par` can't be
-  beaten.
-- That a better score gets a better rank, and that nobody sees another player's steps.
-- That solutions survive crashes and power failures, and what the replies and drawings say.
+**Only tested:** that nobody sees another player's steps, and what the JSON and the drawings say.
+
+**Checked as it runs:** every change is checked against the rules about what's saved, except the one
+about `par`. Each start judges every saved solution again, and searches the days that aren't over for
+a better par, in case the tools have changed. Players' entries aren't judged again.
