@@ -46,6 +46,16 @@ fn graded_solutions() -> List<List<Step>> {
   solutions
 }
 
+// A long simulation draws other parts, and some of those have solutions of only one score. This
+// lets days pass until there's one with three.
+fn wait_for_three_grades() -> List<List<Step>> {
+  loop {
+    graded = graded_solutions()
+    if graded.size >= 3 { return graded }
+    wait(day)
+  }
+}
+
 fn attempt(player: TestClient, steps: [Step], date: Str = "today") -> Reply {
   player.post("/parts/{date}/attempts", json.encode(Attempt { steps: copy steps[..] }))
 }
@@ -202,7 +212,7 @@ test "a closed part is judged but not ranked, even if the clock is set back" wit
 
 test "of solutions that a player sends at once, the best is kept" with scenarios {
   with_server(() => {
-    (ann, graded) = (sign_up("ann"), graded_solutions())
+    (graded, ann) = (wait_for_three_grades(), sign_up("ann"))
     statuses = simulate(only: [], () => tasks.map_index(3, i => attempt(ann, graded[i]).status()))
     expect statuses == [200, 200, 200]
     expect ann.get("/parts/today/my-best").json_at("steps") == json.encode(graded[0])
@@ -263,7 +273,7 @@ test "a player who leaves is taken off the ranking" with scenarios {
 
 test "a player who leaves while sending a solution takes only their own entries" with scenarios {
   with_server(() => {
-    (ann, bo, graded) = (sign_up("ann"), sign_up("bo"), graded_solutions())
+    (graded, ann, bo) = (wait_for_three_grades(), sign_up("ann"), sign_up("bo"))
     _ = (attempt(ann, graded[1]), attempt(bo, graded[1]))
     statuses = simulate(only: [], () => tasks.map_index(3, i => match i {
       0 => ann.delete("/me").status()
