@@ -445,3 +445,12 @@ test "an old session needs the password to delete the account" with scenarios {
     expect ann.call("DELETE", "/me", `{"password":"ann password"}`).status() == 204
   })
 }
+
+test "a failed attempt saves nothing, even with an idempotency key" with scenarios {
+  with_server(() => {
+    (ann, before) = (sign_up("ann"), scenarios.stored_rows().size)
+    keyed = ann.with_header("idempotency-key", "a key")
+    expect attempt(keyed, [step(8)]).text_at("outcome") == "failed"
+    expect scenarios.stored_rows().size == before
+  })
+}
