@@ -25,6 +25,11 @@ fn sign_up(name: Str) -> TestClient {
   as_user(name).with_login(anonymous().post("/join", "name={name}&password={name}+password", :form))
 }
 
+fn log_in(name: Str) -> TestClient {
+  as_user(name)
+    .with_login(anonymous().post("/login", "name={name}&password={name}+password", :form))
+}
+
 data ShownPart is Json { flanges: List<Length>, bends: List<Angle> }
 
 fn todays_part() -> Part {
@@ -290,9 +295,7 @@ test "a player who leaves while sending a solution takes only their own entries"
 }
 
 fn set_up_player(name: Str) -> Customer {
-  player = sign_up(name)
-  spare = as_user(name)
-    .with_login(anonymous().post("/login", "name={name}&password={name}+password", :form))
+  (player, spare) = (sign_up(name), log_in(name))
   expect attempt(player, best_steps()).status() == 200
   Customer { people: [player], leavers: [(spare, spare.new_request("POST", "/logout", ""))] }
 }
@@ -451,6 +454,40 @@ test "a failed attempt saves nothing, even with an idempotency key" with scenari
     (ann, before) = (sign_up("ann"), scenarios.stored_rows().size)
     keyed = ann.with_header("idempotency-key", "a key")
     expect attempt(keyed, [step(8)]).text_at("outcome") == "failed"
+    expect scenarios.stored_rows().size == before
+  })
+}
+
+// Sends all of the bodies to each route that may write, including any that are added, except the
+// one that would end the account. Each request has an idempotency key of its own.
+fn send_everything(name: Str, round: Int, bodies: [Text]) {
+  for (method, pattern) in scenarios.served_routes() {
+    if method == "GET" or (method, pattern) == ("DELETE", "/me") { continue }
+
+    player = log_in(name)
+    for path in scenarios.fill_in_path(pattern, ["today", "2027-03-01"]) {
+      for at, body in bodies {
+        keyed = player.with_header("idempotency-key", "{round}-{at}-{method}-{path}")
+        expect keyed.call(method, path, body).status() < 500
+      }
+    }
+  }
+}
+
+test "asking again and again doesn't make the server store more" with scenarios {
+  set_time_limit(120s)
+  with_server(() => {
+    wait(day)
+    (_, steps) = (sign_up("ann"), best_steps())
+    bodies = [steps, steps[..1], [step(8)]].map(it => json.encode(Attempt { steps: it }))
+      + [`{"name":"ann","password":"ann password"}`]
+
+    // These rounds give Ann her entry, and all the sessions that a player may have.
+    for round in 0..6 { send_everything("ann", round, bodies) }
+    expect scenarios.stored_rows("entries").size == 1
+
+    before = scenarios.stored_rows().size
+    for round in 6..9 { send_everything("ann", round, bodies) }
     expect scenarios.stored_rows().size == before
   })
 }
