@@ -31,6 +31,8 @@
   At most a quarter of the orders of those bends can work.
 - Ranks skip after a tie, as in 1, 1, 3. Within a tie, the earlier solution is listed first.
 - An earlier day's part can still be tried, for practice. Failed and practice attempts change nothing.
+- An `idempotency-key` header is ignored. A solution that's sent again is judged again, and then
+  isn't a new best.
 - If the server is off for several days, it doesn't make up parts for the days that it missed.
 - Anyone may join. Players' names and scores are public, and their steps never are.
 - Deleting an account removes its entries from every ranking, closed ones too, and those below move

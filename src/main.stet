@@ -45,9 +45,13 @@ fn main() {
 
   http_config = http.Config { max_body: 65_536, logged_params: ["day"] }
 
+  // Sending an attempt twice does no harm, and keeping replies for repeats would let a few players
+  // fill the memory.
+  store_options = saved_state.Options { idempotency_key_ttl: 0s }
+
   // Check the settings first, since opening the data may upgrade it, and that can't be undone.
   http_config.validate(host)
-  with saved_state.Store = database.open(), settings.Given = settings.give(shop_zone) {
+  with saved_state.Store = database.open(store_options), settings.Given = settings.give(shop_zone) {
     publishing.check_saved_parts(database.state())
 
     // If this fails, as on a full disk, what's stored can still be served. A job tries again.
