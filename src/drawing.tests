@@ -17,3 +17,70 @@ test "any steps can be drawn" (part: Part, steps: sequence.Steps) {
   expect swings(part, steps).xml().contains(">1. Bend {steps[0].bend},")
   expect side_view(part).xml().count("<circle") == part.bends.size
 }
+
+// A part of a picture, in the units of the `svg` element that it's in.
+data Area { left: Int, top: Int, right: Int, bottom: Int }
+
+fn area(numbers: [Int]) -> Area {
+  [x, y, width, height] = numbers else panic("an area has four numbers")
+  Area { left: x, top: y, right: x + width, bottom: y + height }
+}
+
+fn Area.holds(self, other: Area) -> Bool {
+  @left <= other.left and other.right <= @right and @top <= other.top and other.bottom <= @bottom
+}
+
+fn Area.overlaps(self, other: Area) -> Bool {
+  @left < other.right and other.left < @right and @top < other.bottom and other.top < @bottom
+}
+
+// The numbers in these attributes of a tag, in order.
+fn numbers_in(tag: Str, names: [Str]) -> List<Int> {
+  names.flat_map(name => {
+    rest = tag.cut_text(" {name}=\"").1 else panic("the tag has that attribute")
+    rest.cut('"').0.replace(",", " ").words().map(it => it.to_int() else panic("that's a number"))
+  })
+}
+
+// An `svg` element shows only what's in its `view`.
+data Window { view: Area, contents: List<Area> = [] }
+
+// Whether all of every line can be seen: no window cuts it off, and no rectangle is painted over
+// it.
+fn shows_every_line(picture: Html) -> Bool {
+  var windows = List<Window>()
+  for tag in picture.xml().split('<') {
+    name = tag.cut(' ').0
+    if name.starts_with("/svg") { _ = windows.pop() }
+    if edit windows.last() is some(window) {
+      if name == "rect" or name == "svg" {
+        covered = area(numbers_in(tag, ["x", "y", "width", "height"]))
+        if window.contents.any(it => it.overlaps(covered)) { return false }
+        if name == "svg" { window.contents.push(covered) }
+      } else if name == "polyline" {
+        width = numbers_in(tag, ["stroke-width"])[0]
+        for corner in numbers_in(tag, ["points"]).chunks(2) {
+          window.contents.push(area([corner[0] - width / 2, corner[1] - width / 2, width, width]))
+        }
+      }
+
+      if not window.contents.all(it => window.view.holds(it)) { return false }
+    }
+
+    if name == "svg" {
+      windows.push(Window { view: area(numbers_in(tag, ["viewBox"])) })
+    }
+  }
+
+  true
+}
+
+test "a collision far below the die is in the picture" {
+  expect shows_every_line(swings(deep_channel(), [step(1), step(2)]))
+
+  // The designer made this part. Its first flange meets the frame 234 mm below the die.
+  long = Part { flanges: [60, 100, 60, 60, 35, 20, 45], bends: [90, -90, 90, -90, 90, 45] }
+  picture = swings(long, [step(4, :bottom, :end), step(5)])
+  expect picture.xml().contains(">Collision at 55°<")
+  expect shows_every_line(picture)
+}
