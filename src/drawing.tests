@@ -84,3 +84,23 @@ test "a collision far below the die is in the picture" {
   expect picture.xml().contains(">Collision at 55°<")
   expect shows_every_line(picture)
 }
+
+// The bends are made in the order of `turns`, and `made` says how many come before the one shown.
+test "every picture shows the whole sheet" (
+  part: Part,
+  turns: [u8; 8],
+  made: u8,
+  into_machine: sequence.SheetEnd,
+  punch: Punch,
+) {
+  steps = List
+    .filled_by(part.bends.size, i => {
+      step(i + 1, judge.inside_face(part.bends[i]), into_machine, punch)
+    })
+    .sorted_by(it => turns[it.bend - 1])
+  at = Int(made) % steps.size
+  fault = judge.find_fault(part, steps[..at], steps[at])
+  expect shows_every_line(panels([step_panel(part, steps[..at], steps[at], fault)]))
+  expect shows_every_line(swings(part, steps))
+  expect shows_every_line(side_view(part))
+}
