@@ -26,6 +26,7 @@
 - Touching isn't a hit: it takes an overlap of more than 0.05 mm. The sheet's edges count as rounded,
   and so reach 1 mm past their flanges.
 - A failure lists every flange that hits at its angle, even one that's wholly inside a tool.
+- A step is drawn smaller if that's what it takes to show the whole sheet.
 - Only the swing is checked. The sheet is taken to slide in and out of the press sideways.
 - Parts have four bends on Monday and Tuesday, five on Wednesday and Thursday, and six on other days.
   At most a quarter of the orders of those bends can work.

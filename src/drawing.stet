@@ -86,7 +86,7 @@ fn bend_label(corner: Point, outward: Int, number: Int, angle: Int) -> Html {
     """
 }
 
-// Each panel shows the press from the frame to as far in front, with two lines of text above it.
+// Each panel has a window on the press, with two lines of text above it.
 const panel_size = 4_000
 const panels_per_row = 3
 
@@ -104,12 +104,31 @@ fn panels(contents: [Html]) -> Html {
   document(0, 0, width, contents.size.ceil_div(panels_per_row) * panel_size, placed)
 }
 
-fn panel(scene: [Html], title: Str, note: Str, note_color: Str = steel) -> Html {
+fn panel(scene: Html, title: Str, note: Str, note_color: Str = steel) -> Html {
   """
     <rect x="-1800" y="-2600" width="4200" height="4200" fill="white"/>
-    {Html.join(scene)}
+    {scene}
     <rect x="-1800" y="-2600" width="4200" height="460" fill="#eceae2"/>
     {label(Point { x: 30_000, y: 247_000 }, title, 130)}{label(Point { x: 30_000, y: 228_000 }, note, 130, note_color)}
+    """
+}
+
+// From the frame to a little further in front.
+const usual_view: List<Point> = [
+  Point { x: -170_000, y: -150_000 },
+  Point { x: 230_000, y: 204_000 },
+]
+
+const view_margin = 100
+
+// Shows the usual view, or draws the shapes smaller if it takes more to show all of `sheet`.
+fn window(shapes: [Html], sheet: [Point] = []) -> Html {
+  box = geometry.box_around(usual_view + sheet)
+  (left, right) = (x_of(box.from) - view_margin, x_of(box.to) + view_margin)
+  (top, bottom) = (y_of(box.to) - view_margin, y_of(box.from) + view_margin)
+  """
+    <svg x="-1800" y="-2140" width="4200" height="3740" viewBox="{left} {top} {right - left} {bottom - top}">
+    {Html.join(shapes)}</svg>
     """
 }
 
@@ -123,7 +142,7 @@ fn tool_shape(obstacle: Obstacle) -> Html {
 // The press with each of its punches.
 pub fn machine_view() -> Html {
   panels(Punch.all.map(punch => {
-    tools = machine.obstacles(punch, 0).map(tool_shape)
+    tools = window(machine.obstacles(punch, 0).map(tool_shape))
     panel(tools, "The {punch.name} punch", "The operator stands on the right.")
   }))
 }
@@ -142,7 +161,7 @@ pub fn swings(part: Part, steps: [Step]) -> Html {
 
 fn step_panel(part: Part, earlier: [Step], step: Step, fault: Fault?) -> Html {
   title = "{earlier.size + 1}. Bend {step.bend}, {step.up.name} up, {step.into_machine.name} in, {step.punch.name} punch"
-  idle = machine.obstacles(step.punch, 0).map(tool_shape)
+  idle = window(machine.obstacles(step.punch, 0).map(tool_shape))
   match fault {
     none => panel(scene(part, earlier, step, part.bends[step.bend - 1].abs()), title, "Clear")
     some(:strike(strike)) => {
@@ -161,10 +180,11 @@ fn step_panel(part: Part, earlier: [Step], step: Step, fault: Fault?) -> Html {
 
 // The sheet at one angle, over a faint copy of where it began. A dot marks its start, and a
 // flange that hits is red.
-fn scene(part: Part, earlier: [Step], step: Step, swing: Swing) -> List<Html> {
+fn scene(part: Part, earlier: [Step], step: Step, swing: Swing) -> Html {
   sheet = press.profile(part, earlier, step, swing)
+  began = press.profile(part, earlier, step, 0)
   var shapes = machine.obstacles(step.punch, swing).map(tool_shape)
-  shapes.push(line(press.profile(part, earlier, step, 0), "#b9c0c7", 10))
+  shapes.push(line(began, "#b9c0c7", 10))
   shapes.push(line(sheet, steel, 20))
   for collision in press.collisions_at(part, earlier, step, swing) {
     flanges: List<Int> = match collision {
@@ -178,5 +198,5 @@ fn scene(part: Part, earlier: [Step], step: Step, swing: Swing) -> List<Html> {
   }
 
   shapes.push("<circle cx='{x_of(sheet[0])}' cy='{y_of(sheet[0])}' r='28' fill='{steel}'/>")
-  shapes
+  window(shapes, sheet + began)
 }
