@@ -215,6 +215,20 @@ test "a closed part is judged but not ranked, even if the clock is set back" wit
   })
 }
 
+test "tomorrow's part stays hidden after the clock was ahead for a minute" with scenarios {
+  with_server(() => {
+    move_clock(day * 30)
+    wait(1m)
+    move_clock(-day * 30)
+    expect anonymous().get("/parts/2027-03-02").status() == 404
+    listed = anonymous().get("/parts")
+    expect listed.int_at("parts.size") == 1 and listed.text_at("parts.0.day") == "2027-03-01"
+
+    wait(day)
+    expect anonymous().get("/parts/2027-03-02").status() == 200
+  })
+}
+
 test "of solutions that a player sends at once, the best is kept" with scenarios {
   with_server(() => {
     (graded, ann) = (wait_for_three_grades(), sign_up("ann"))
