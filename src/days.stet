@@ -10,7 +10,12 @@ pub data Published { day: Date, puzzle: Puzzle }
 // exist.
 pub fn find(state: State, name: Str, now: Moment) -> Published {
   claim if succeeds { state.puzzles.get(result.day) == some(result.puzzle) }
-  claim if succeeds { result.puzzle.opens <= now or result.puzzle.is_closed }
+  claim if succeeds { result.puzzle.opens <= now }
+
+  // Nor is a part kept back once its morning has come.
+  claim if Date.parse(name) is some(named) and has_opened(state, named, now) and name != "today" {
+    succeeds and result.day == named
+  }
 
   day = error.found(if name == "today" { latest_day(state, now) } else { Date.parse(name) })
   puzzle = error.found(state.puzzles.get(day))

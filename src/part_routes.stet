@@ -88,7 +88,7 @@ fn newest_parts(state: State, wanted: Page, now: Moment) -> PartsReply {
   // It lists no part before its morning, and shows no more of one than its own route does.
   claim every listed in result.parts {
     state.puzzles.row(listed.day) is some(puzzle)
-      and (puzzle.opens <= now or puzzle.is_closed)
+      and puzzle.opens <= now
       and listed == part_reply(listed.day, puzzle, now)
   }
 

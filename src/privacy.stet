@@ -28,7 +28,7 @@ pub fn waiting_part_is_hidden(
   claim result
 
   waiting = state.puzzles.get(day) else return proof_only(true)
-  if waiting.is_closed or waiting.opens <= now { return proof_only(true) }
+  if waiting.opens <= now { return proof_only(true) }
 
   before = outcome(() => days.find(state, name, now))
   state.puzzles.put(day, Puzzle(other, waiting.opens, waiting.closes))
