@@ -23,8 +23,6 @@ pub fn find(state: State, name: Str, now: Moment) -> Published {
   Published { day, puzzle }
 }
 
-// This goes by the clock alone, so a puzzle that was closed while the clock was far ahead isn't
-// taken for today's.
 fn latest_day(state: State, now: Moment) -> Date? {
   claim if result is some(day) { has_opened(state, day, now) }
   claim every other: Date {
@@ -32,7 +30,7 @@ fn latest_day(state: State, now: Moment) -> Date? {
   }
 
   for row in state.puzzles.all().reversed() {
-    if row.value().opens <= now { return row.key() }
+    if row.value().is_published(now) { return row.key() }
   }
 
   none

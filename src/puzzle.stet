@@ -37,8 +37,9 @@ pub fn Puzzle.has_checked_solution(self) -> Bool {
   judge.verdict(@part, @solution) is :formed
 }
 
-// A puzzle is saved a day ahead, and is hidden until its morning.
-pub fn Puzzle.is_published(self, now: Moment) -> Bool { @is_closed or now >= @opens }
+// A puzzle is saved a day ahead, and is hidden until its morning, even if a clock that was ahead
+// has closed it.
+pub fn Puzzle.is_published(self, now: Moment) -> Bool { now >= @opens }
 
 // Whether its ranking takes solutions.
 pub fn Puzzle.is_open(self, now: Moment) -> Bool {
