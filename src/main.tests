@@ -10,7 +10,7 @@ import server/request_search
 import server/two_worlds
 import server/verbs { Verbs }
 import server/scenarios {
-  Reply, TestClient, anonymous, as_user, day, kill, move_clock, start, wait,
+  Reply, TestClient, anonymous, as_user, day, kill, move_clock, power_loss, start, wait,
 }
 import ./designer { Design }
 import ./part { Angle, Length, Part }
@@ -275,6 +275,82 @@ test "equal counts share a rank, across pages too" with scenarios {
     wait(day)
     expect anonymous().get("/parts/today/ranking").int_at("players") == 0
     expect anonymous().get("/parts/2027-03-01/ranking").int_at("players") == 4
+  })
+}
+
+type Apprentice = ann | bo | cy | di
+type Grade = Int where 0 <= it <= 2
+type Event = sends(Apprentice, Grade) | stops_short(Apprentice) | rejoins(Apprentice) | power_fails
+type Events = List<Event> where it.size <= 16
+type PageLimit = Int where 1 <= it <= 4
+
+// `bests` has the grade of each ranked player's best solution, in the order that those were sent.
+fn expected_rank(bests: [(Apprentice, Grade)], who: Apprentice) -> Int? {
+  (_, grade) = try bests.first_where(it => it.0 == who)
+  1 + bests.count(it => it.1 < grade)
+}
+
+// Each place, as its rank, player and score, from every page of today's ranking.
+fn whole_ranking(limit: PageLimit) -> List<Text> {
+  var shown = List<Text>(), from = ""
+  loop {
+    page = anonymous().get("/parts/today/ranking?limit={limit}&from={from}")
+    for i, (rank, player) in places(page) {
+      shown.push("{rank} {player} {page.json_at("places.{i}.score")}")
+    }
+
+    if page.json_at("next") == "null" {
+      expect page.int_at("players") == shown.size
+      return shown
+    }
+
+    expect page.int_at("places.size") == limit
+    from = page.text_at("next")
+  }
+}
+
+test "every route agrees with a plain list of who sent what" (events: Events, limit: PageLimit)
+    with scenarios {
+  set_time_limit(5m)
+  with_server(() => {
+    graded = wait_for_three_grades()
+    var players = Apprentice.all.map(it => sign_up(it.name)), bests = List<(Apprentice, Grade)>()
+    for event in events {
+      match event {
+        :sends(who, grade) => {
+          is_new_best = not bests.any(it => it.0 == who and it.1 <= grade)
+          if is_new_best { bests = bests.filter(it => it.0 != who) + [(who, grade)] }
+          reply = attempt(players[Int(who)], graded[grade])
+          expect reply.json_at("is_new_best") == "{is_new_best}"
+          expect reply.int_at("rank") == expected_rank(bests, who)
+        }
+        :stops_short(who) => {
+          reply = attempt(players[Int(who)], graded[0][..1])
+          expect reply.json_at("rank").to_int() == expected_rank(bests, who)
+        }
+        :rejoins(who) => {
+          expect players[Int(who)].delete("/me").status() == 204
+          players[Int(who)] = sign_up(who.name)
+          bests.retain(it => it.0 != who)
+        }
+        :power_fails => {
+          power_loss()
+          start([])
+        }
+      }
+
+      wait(1s)
+    }
+
+    var expected = List<Text>()
+    for (who, grade) in bests.sorted_by(it => it.1) {
+      rank = expected_rank(bests, who) else panic("they're in the list")
+      expected.push("{rank} {who.name} {json.encode(sequence.score(graded[grade]))}")
+      best = players[Int(who)].get("/parts/today/my-best")
+      expect best.int_at("rank") == rank and best.json_at("steps") == json.encode(graded[grade])
+    }
+
+    expect whole_ranking(limit) == expected
   })
 }
 
