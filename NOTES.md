@@ -7,6 +7,16 @@
 - **What is a flip?** Here it's any change in how the sheet faces from one step to the next: the
   other side up, the other end in the machine, or both at once. Each counts as one.
 - **Who makes the parts?** SPEC.md names no instructor, so the service invents them.
+- **Should the service doubt its clock?** It can't tell a clock that jumps ahead from having been
+  off, so a jump of two days closes today's and tomorrow's rankings for good, even if it's put right
+  a minute later. Parts that are made under a wrong date stay too, and can be seen while it's wrong.
+  It could instead wait for an operator after a long gap, and then wouldn't recover by itself.
+- **Should a tool ever change?** Here a build that spoils a saved part won't start, even if that
+  part's day is long over. One that spoils only players' entries does start, and they keep their
+  ranks. Saving the tools with each part would allow any change.
+- **Who may join?** Here anyone may, so one person can fill a ranking with accounts, or take a name
+  that looks like another's. Nothing caps the accounts but the library's 600 an hour from an address.
+  The shop could invite its apprentices instead.
 
 ## Rules that must always hold
 1. I'm never given a part that can't be made: the service has checked a sequence for each one.
@@ -39,6 +49,8 @@
 - Deleting an account removes its entries from every ranking, closed ones too, and those below move
   up.
 - Parts are prepared a day ahead, so a change of `SHOP_ZONE` takes up to two days to have its effect.
+  When it does, there are some hours with no open part, or with two. `today` is then the one with the
+  later date, even before the other's `closes`.
 - The server won't start if it fails a saved part's solution, or finds a sequence that beats the par
   of a day that isn't over, as it may after a tool's shape is changed. Go back to the earlier build,
   or start on a new `DATA` folder.

@@ -71,12 +71,14 @@ The proofs assume that the store works as documented, and that the calls return.
 | Parts | No part is saved without a sequence that's judged `formed`. A saved part never changes or goes away, and its day never closes early. | That a part appears each morning at six, and that its order matters. |
 | Par | `par` is the score of the shop's sequence, and no sequence that's judged `formed` beats it. | It holds for the tools of the build that saved the part. |
 | Entries | Only a sequence that's judged `formed` enters a ranking, and only while its day is open. A player who sends one in time is left with one at least as good. Only a better one of theirs replaces it, and it's deleted only once their account is. | That deleting an account does remove its entries, and that entries survive crashes and power failures. |
-| Ranks | Flips and tool changes are counted as described above. A rank is one more than the number of players who did better that day, so equal counts share a rank and a better score ranks ahead. | Which players a page lists, with which scores and in what order, and that each route sends the right player's rank. |
-| Tomorrow's part | Looking up a day gives the same puzzle, or the same refusal, whatever part is waiting for its morning. The list of parts has none that's waiting. | That every route goes through that lookup, and the list's `next`. All the routes are tested to reply alike with two different parts waiting. |
+| Ranks | Flips and tool changes are counted as described above. A rank is one more than the number of players who did better that day, so equal counts share a rank and a better score ranks ahead. | Which players a page lists, with which scores and in what order, and that each route sends the right player's rank. Those are compared with a plain list, over drawn tries, leavers and power failures. |
+| Tomorrow's part | Looking up a day gives the same puzzle, or the same refusal, whatever part is waiting for its morning. A part is found by its date from that morning on, and is neither found nor listed before. | That every route goes through that lookup, and the list's `next`. The morning is the one that's saved with the part, by the server's clock. All the routes are tested to reply alike with two different parts waiting. |
 | The shop's sequence | It's given out only once its puzzle can never take another entry. Until then, `GET /parts/:day` shows the same for any sequence with that score. | The other routes, which are tested in the same way. Nothing checks how long a reply takes. |
 
-**Only tested:** that nobody sees another player's steps, and what the JSON and the drawings say.
+**Only tested:** that nobody sees another player's steps, that asking again and again stores nothing
+more, what the JSON and the drawings say, and that each drawing shows the whole sheet.
 
 **Checked as it runs:** every change is checked against the rules about what's saved, except the one
 about `par`. Each start judges every saved solution again, and searches the days that aren't over for
-a better par, in case the tools have changed. Players' entries aren't judged again.
+a better par, in case the tools have changed. That search judges only its first candidate, so it can
+miss one. Players' entries aren't judged again.
