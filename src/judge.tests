@@ -47,14 +47,19 @@ test "a hit at only the last degree fails the bend" {
     is :failed(0, :strike(Strike { swing: 102, .. }))
 }
 
+// If every flange could be long, nearly every part would just hit the frame.
+type ShortLength = Int where 20 <= it <= 120
+
 // The same piece of metal, drawn from its other end or from its other side, must fare the same.
 test "a part fares the same however it's drawn" (
-  flanges: [part.Length; 4],
+  flanges: [ShortLength; 4],
   bends: [Angle; 3],
   setups: [(SheetEnd, Punch); 3],
 ) {
   order: [sequence.BendNumber; 3] = each([1, 2, 3], [2, 3, 1], [3, 1, 2])
-  drawn = Part { flanges: copy flanges[..], bends: copy bends[..] }
+  var lengths = flanges.map<part.Length>(it => it)
+  lengths[0] += each(0, 280)
+  drawn = Part { flanges: lengths, bends: copy bends[..] }
   steps = List.filled_by(3, i => {
     step(order[i], inside_face(bends[order[i] - 1]), setups[i].0, setups[i].1)
   })

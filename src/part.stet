@@ -2,10 +2,11 @@
 import ./geometry { Point, microns_per_mm }
 
 pub const max_bends = 8
+const max_sheet_length = 1_100
 
 // The length of a flange in millimeters, along the middle of the sheet. A shorter one would drop
 // into the die.
-pub type Length = Int where 20 <= it <= 120
+pub type Length = Int where 20 <= it <= 400
 
 // How many degrees a bend turns the sheet from flat. A positive bend turns toward the sheet's top
 // face, and a negative one toward its bottom face.
@@ -13,7 +14,9 @@ pub type Angle = Int where -135 <= it <= 135 and it != 0
 
 // The flanges run from the sheet's start to its end, and each bend lies between two of them.
 pub data Part { flanges: List<Length>, bends: List<Angle> }
-  where 1 <= bends.size <= max_bends and flanges.size == bends.size + 1
+  where 1 <= bends.size <= max_bends, "a part has 1 to 8 bends",
+    flanges.size == bends.size + 1, "a part has one more flange than bends",
+    flanges.sum() <= max_sheet_length, "the flanges may come to 1,100 mm at most"
 
 // The middle line of the finished sheet. Its first flange runs along the x axis, top face up.
 pub fn Part.side_view(self) -> List<Point> {

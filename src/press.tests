@@ -190,6 +190,29 @@ test "a swing agrees with the model" (seed: u64, curls: Bool) {
   _ = compare_with_model(draw_trial(edit rng, curls))
 }
 
+// Lengthens flanges at random, up to the longest sheet that's allowed.
+fn stretched(edit rng: Rng, part: Part) -> Part {
+  var flanges = copy part.flanges
+  for _ in 0..3 {
+    at = rng.below(flanges.size)
+    flanges[at] = min(flanges[at] + rng.between(0, min(500, 1_100 - flanges.sum())), 400)
+  }
+
+  Part { ..part, flanges }
+}
+
+test "swings of long sheets agree with the model" {
+  set_time_limit(120s)
+  var rng = random.new(2), clear = 0
+  for round in 0..300 {
+    trial = draw_trial(edit rng, round % 2 == 0)
+    hits = compare_with_model(Trial { ..trial, part: stretched(edit rng, trial.part) })
+    if hits.all(it => it.is_empty()) { clear += 1 }
+  }
+
+  expect clear >= 10
+}
+
 fn kind(hit: Overlap) -> Text {
   match hit.between {
     :with_tool(_, tool) => tool.name
