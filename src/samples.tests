@@ -18,23 +18,25 @@ pub fn deep_channel() -> Part { Part { flanges: [50, 40, 50], bends: [90, 90] } 
 
 pub fn zed() -> Part { Part { flanges: [40, 40, 40], bends: [90, -90] } }
 
-// Every sequence that the judge passes, found by trying each step after each start.
-pub fn all_solutions(part: Part, start: [Step] = []) -> List<List<Step>> {
-  if start.size == part.bends.size { return [copy start] }
-
-  var found = List<List<Step>>()
+// Every step that the judge passes after `start`.
+pub fn clear_steps(part: Part, start: [Step]) -> List<Step> {
+  var steps = List<Step>()
   for bend in 1..=part.bends.size {
     for up in Face.all {
       for into_machine in SheetEnd.all {
         for punch in Punch.all {
           step = Step { bend, up, into_machine, punch }
-          if judge.find_fault(part, start, step) is none {
-            found.append(all_solutions(part, start + [step]))
-          }
+          if judge.find_fault(part, start, step) is none { steps.push(step) }
         }
       }
     }
   }
 
-  found
+  steps
+}
+
+// Every sequence that the judge passes, found by trying each step after each start.
+pub fn all_solutions(part: Part, start: [Step] = []) -> List<List<Step>> {
+  if start.size == part.bends.size { return [copy start] }
+  clear_steps(part, start).flat_map(step => all_solutions(part, start + [step]))
 }

@@ -1,7 +1,8 @@
 // Searches for the best way to make a part.
 //
-// To be quick, it looks at only some of the angles that the judge does. So it may propose a
+// To be quick, `propose` looks at only some of the angles that the judge does. So it may propose a
 // sequence that the judge fails, but if the judge passes it, no sequence has a better score.
+// `check` asks the judge about every step, which is exact, and some twenty times slower.
 part proofs/solver
 
 import ./judge { inside_face, is_sound }
@@ -11,6 +12,8 @@ import ./press { collisions_at }
 import ./sequence { BendNumber, BendSet, Score, SheetEnd, Step, bends_of, is_as_good, with_bend }
 
 const degrees_between_looks = 30
+
+type Care = quick | exact
 
 // `open_orders` is how many orders of the bends looked possible, with some facings and punches.
 pub data Proposal { steps: List<Step>, open_orders: Int }
@@ -29,6 +32,37 @@ pub spec fn is_unbeatable(part: Part, par: Score) -> Bool {
   }
 }
 
+// `steps` is a best solution, or if there's none, a longest sequence that's clear. `working_orders`
+// is how many orders of the bends make the part, with some facings and punches.
+pub type Findings {
+  pub readonly part: Part,
+  pub readonly steps: List<Step>,
+  pub readonly working_orders: Int,
+}
+
+// Returns none if the part can't be made.
+pub fn Findings.par(self) -> Score? {
+  if @steps.size == @part.bends.size { sequence.score(@steps) } else { none }
+}
+
+pub fn check(part: Part) -> Findings {
+  stages = search(part, :exact)
+  finished = stages[stages.size - 1]
+  best = finished.routes.min_by(it => it.score)
+  steps = if best is some(route) { route.steps } else { longest_route(stages) }
+  Findings { part, steps, working_orders: finished.orders }
+}
+
+fn longest_route(stages: [Stage]) -> List<Step> {
+  var longest = List<Step>()
+  for stage in stages {
+    route = stage.routes.first() else continue
+    if route.steps.size > longest.size { longest = route.steps }
+  }
+
+  longest
+}
+
 // Returns none if the part can't be made.
 pub fn propose(part: Part) -> Proposal? {
   claim if result is some(proposal) { is_unbeatable(part, sequence.score(proposal.steps)) }
@@ -36,17 +70,7 @@ pub fn propose(part: Part) -> Proposal? {
     if judge.verdict(part, rival) returns :formed { result is not none }
   }
 
-  // A stage's index is the set of bends that are made.
-  var stages = List.filled(1 << part.bends.size, Stage {})
-  stages[0] = Stage { routes: [Route { steps: [], score: sequence.score([]) }], orders: 1 }
-
-  for made in 0..stages.size - 1 {
-    invariant is_in_order(part, stages)
-    invariant every done in 0..made { is_explored(part, stages, done) }
-
-    explore(part, edit stages, made)
-  }
-
+  stages = search(part, :quick)
   prove every rival: List<Step> {
     if judge.verdict(part, rival) returns :formed {
       is_matched(stages[stages.size - 1].routes, rival)
@@ -60,8 +84,26 @@ pub fn propose(part: Part) -> Proposal? {
   Proposal { steps: best.steps, open_orders: finished.orders }
 }
 
+fn search(part: Part, care: Care) -> List<Stage> {
+  claim is_in_order(part, result)
+  claim every made in 0..result.size - 1 { is_explored(part, result, made) }
+
+  // A stage's index is the set of bends that are made.
+  var stages = List.filled(1 << part.bends.size, Stage {})
+  stages[0] = Stage { routes: [Route { steps: [], score: sequence.score([]) }], orders: 1 }
+
+  for made in 0..stages.size - 1 {
+    invariant is_in_order(part, stages)
+    invariant every done in 0..made { is_explored(part, stages, done) }
+
+    explore(part, edit stages, made, care)
+  }
+
+  stages
+}
+
 // Takes every step that looks possible from one stage to a later one.
-fn explore(part: Part, edit stages: List<Stage>, made: BendSet) {
+fn explore(part: Part, edit stages: List<Stage>, made: BendSet, care: Care) {
   proved require is_in_order(part, stages) and made < stages.size
   claim is_in_order(part, stages) and only_adds_after(old stages, stages, made)
   claim is_explored(part, stages, made)
@@ -78,13 +120,13 @@ fn explore(part: Part, edit stages: List<Stage>, made: BendSet) {
     if next == made { continue }
 
     proof stays_in_the_part(part, made, bend)
-    steps = likely_steps(part, earlier, bend)
+    steps = likely_steps(part, earlier, bend, care)
     if not steps.is_empty() { stages[next].orders += stage.orders }
     stages[next].routes.append(steps.map(step => best_route_through(stage.routes, step)))
   }
 }
 
-fn likely_steps(part: Part, earlier: [Step], bend: BendNumber) -> List<Step> {
+fn likely_steps(part: Part, earlier: [Step], bend: BendNumber, care: Care) -> List<Step> {
   require bend <= part.bends.size
   claim every step in result { step.bend == bend }
   claim every step: Step {
@@ -95,7 +137,8 @@ fn likely_steps(part: Part, earlier: [Step], bend: BendNumber) -> List<Step> {
   for into_machine in SheetEnd.all {
     for punch in Punch.all {
       step = Step { bend, up: inside_face(part.bends[bend - 1]), into_machine, punch }
-      if looks_clear(part, earlier, step) { steps.push(step) }
+      if not looks_clear(part, earlier, step) { continue }
+      if care is :quick or judge.find_fault(part, earlier, step) is none { steps.push(step) }
     }
   }
 
