@@ -10,3 +10,5 @@ limits src/main.stet
   nobody may use saved_state.Tx.skip_proof, saved_state.Tx.act_for
   // A closed copy of an open puzzle would give out its solution.
   only src/publishing, src/state may use src/puzzle.Puzzle.closed
+  // The instructor's key is never saved or logged, so its text stays in one small module.
+  only src/instructor may use settings.Secret.expose

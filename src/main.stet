@@ -13,10 +13,12 @@ import server/rules
 import server/saved_state
 import ./accounts
 import ./drawing_routes
+import ./instructor
 import ./part_routes
 import ./play_routes
 import ./privacy
 import ./publishing
+import ./schedule_routes
 import ./state { database }
 
 fn add_routes(edit router: http.Router<Text>) {
@@ -24,16 +26,17 @@ fn add_routes(edit router: http.Router<Text>) {
   part_routes.add_routes(edit router)
   play_routes.add_routes(edit router)
   drawing_routes.add_routes(edit router)
+  schedule_routes.add_routes(edit router)
   publishing.add_jobs(edit router)
   router.health("/healthz", () => true)
 }
 
-fn sign_in(request: http.SignInRequest) -> auth.SignIn<Text> {
-  members.identify_caller(request, database.members())
+fn sign_in(access: instructor.Access, request: http.SignInRequest) -> auth.SignIn<Text> {
+  access.sign_in(request) else members.identify_caller(request, database.members())
 }
 
-// HOSTS lists the names that the server answers to, DATA is the folder for its data, and SHOP_ZONE
-// says when it's morning.
+// HOSTS lists the names that the server answers to, DATA is the folder for its data, SHOP_ZONE
+// says when it's morning, and INSTRUCTOR_KEY lets the instructor in.
 fn main() {
   claim before http.serve { publishing.check_saved_parts returned _ }
 
@@ -43,7 +46,12 @@ fn main() {
   shop_zone = settings.parsed("SHOP_ZONE", tzdata.load, "a time zone, such as Europe/Berlin")
     else Zone.new_utc()
 
-  http_config = http.Config { max_body: 65_536, logged_params: ["day"] }
+  access = instructor.access_from_env()
+  http_config = http.Config {
+    max_body: 65_536,
+    staff_role: instructor.role,
+    logged_params: ["day"],
+  }
 
   // Sending an attempt twice does no harm, and keeping replies for repeats would let a few players
   // fill the memory.
@@ -66,7 +74,7 @@ fn main() {
         host,
         port,
         http_config,
-        sign_in,
+        request => sign_in(access, request),
         http.coded_errors,
         add_routes,
         store: database.upkeep(),

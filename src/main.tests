@@ -12,6 +12,7 @@ import server/verbs { Verbs }
 import server/scenarios {
   Reply, TestClient, anonymous, as_user, day, kill, move_clock, power_loss, start, wait,
 }
+import ./clients { attempt, instructor_key, sign_up, the_instructor, todays_part }
 import ./designer { Design }
 import ./part { Angle, Length, Part }
 import ./puzzle { Puzzle }
@@ -19,22 +20,13 @@ import ./samples { all_solutions, step, zed }
 import ./sequence { Attempt, Step }
 import ./solver
 
-fn with_server(scenario: fn()) { scenarios.run(main, scenario) }
-
-fn sign_up(name: Str) -> TestClient {
-  as_user(name).with_login(anonymous().post("/join", "name={name}&password={name}+password", :form))
+fn with_server(scenario: fn()) {
+  scenarios.run(main, settings: ["INSTRUCTOR_KEY={instructor_key}"], scenario)
 }
 
 fn log_in(name: Str) -> TestClient {
   as_user(name)
     .with_login(anonymous().post("/login", "name={name}&password={name}+password", :form))
-}
-
-data ShownPart is Json { flanges: List<Length>, bends: List<Angle> }
-
-fn todays_part() -> Part {
-  shown = json.decode<ShownPart>(anonymous().get("/parts/today").body)
-  Part { flanges: shown.flanges, bends: shown.bends }
 }
 
 fn best_steps() -> List<Step> {
@@ -59,10 +51,6 @@ fn wait_for_three_grades() -> List<List<Step>> {
     if graded.size >= 3 { return graded }
     wait(day)
   }
-}
-
-fn attempt(player: TestClient, steps: [Step], date: Str = "today") -> Reply {
-  player.post("/parts/{date}/attempts", json.encode(Attempt { steps: copy steps[..] }))
 }
 
 test "anyone can read the day's part, and it's the same after a crash" with scenarios {
@@ -387,7 +375,12 @@ test "a player who leaves while sending a solution takes only their own entries"
 fn set_up_player(name: Str) -> Customer {
   (player, spare) = (sign_up(name), log_in(name))
   expect attempt(player, best_steps()).status() == 200
-  Customer { people: [player], leavers: [(spare, spare.new_request("POST", "/logout", ""))] }
+  Customer {
+    people: [player],
+    staff: [the_instructor()],
+    staff_only: ["/checks"],
+    leavers: [(spare, spare.new_request("POST", "/logout", ""))],
+  }
 }
 
 // This and the next two find each route by themselves, including any that are added.
@@ -427,11 +420,21 @@ test "nobody else can tell which of two equally good solutions Ann sent" with sc
 // The real routes and jobs, and two more by which the foreman plants puzzles and looks at them.
 fn main_with_foreman() {
   with saved_state.Store = database.open(), settings.Given = settings.give(Zone.new_utc()) {
-    http.serve("127.0.0.1", 8090, http.Config {}, sign_in, http.coded_errors, router => {
-      add_routes(edit router)
-      router.write("POST /planted", plant)
-      router.read("GET /planted", show_planted)
-    }, store: database.upkeep())
+    (config, access) =
+      (http.Config { staff_role: instructor.role }, instructor.Access { key: none })
+    http.serve(
+      "127.0.0.1",
+      8090,
+      config,
+      it => sign_in(access, it),
+      http.coded_errors,
+      router => {
+        add_routes(edit router)
+        router.write("POST /planted", plant)
+        router.read("GET /planted", show_planted)
+      },
+      store: database.upkeep(),
+    )
   }
 }
 

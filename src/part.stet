@@ -1,4 +1,5 @@
 // A finished part, as it's seen from the side.
+import json { Json }
 import ./geometry { Point, microns_per_mm }
 
 pub const max_bends = 8
@@ -10,13 +11,15 @@ pub type Length = Int where 20 <= it <= 400
 
 // How many degrees a bend turns the sheet from flat. A positive bend turns toward the sheet's top
 // face, and a negative one toward its bottom face.
-pub type Angle = Int where -135 <= it <= 135 and it != 0
+pub type Angle = Int where -135 <= it <= 135 and it != 0, "must be 1 to 135 degrees, either way"
 
 // The flanges run from the sheet's start to its end, and each bend lies between two of them.
 pub data Part { flanges: List<Length>, bends: List<Angle> }
   where 1 <= bends.size <= max_bends, "a part has 1 to 8 bends",
     flanges.size == bends.size + 1, "a part has one more flange than bends",
     flanges.sum() <= max_sheet_length, "the flanges may come to 1,100 mm at most"
+
+pub Part is Json
 
 // The middle line of the finished sheet. Its first flange runs along the x axis, top face up.
 pub fn Part.side_view(self) -> List<Point> {
