@@ -102,10 +102,12 @@ test "the shop's solution is hidden until the next morning" with scenarios {
     expect open.text_at("day") == "2027-03-01"
       and open.text_at("closes") == "2027-03-02T06:00:00.000Z"
     expect open.json_at("is_open") == "true" and open.json_at("solution") == "null"
+    expect open.json_at("title") == "null" and open.json_at("lesson") == "null"
 
     wait(6m)
     closed = anonymous().get("/parts/2027-03-01")
     expect closed.json_at("is_open") == "false" and closed.int_at("solution.size") == 4
+    expect closed.json_at("title") == "null" and closed.json_at("lesson") == "null"
     expect anonymous().get("/parts/today").text_at("day") == "2027-03-02"
   })
 }

@@ -3,6 +3,7 @@ import json { Json }
 import time { Date }
 import server/http { Anyone, Request }
 import server/verbs { Verbs }
+import ./booking { Lesson, Title }
 import ./days
 import ./geometry { Point }
 import ./machine { Obstacle, Punch, Tool }
@@ -44,6 +45,7 @@ fn tool_reply(obstacle: Obstacle) -> ToolReply {
 
 pub data PartReply {
   day: Date,
+  title: Title?,
   is_open: Bool,
   closes: Moment,
   flanges: List<Length>,
@@ -51,6 +53,7 @@ pub data PartReply {
   side_view: List<Position>,
   par: Score,
   solution: List<Step>?,
+  lesson: Lesson?,
 }
 
 PartReply is Json { writes_null = true }
@@ -58,6 +61,7 @@ PartReply is Json { writes_null = true }
 fn part_reply(day: Date, puzzle: Puzzle, now: Moment) -> PartReply {
   PartReply {
     day,
+    title: puzzle.title,
     is_open: puzzle.is_open(now),
     closes: puzzle.closes,
     flanges: puzzle.part.flanges,
@@ -65,6 +69,7 @@ fn part_reply(day: Date, puzzle: Puzzle, now: Moment) -> PartReply {
     side_view: positions(puzzle.part.side_view()),
     par: puzzle.par(),
     solution: puzzle.revealed_solution(),
+    lesson: puzzle.revealed_lesson(),
   }
 }
 

@@ -1,19 +1,22 @@
-// One day's puzzle. The shop's solution is private to this module, so that no route can show it
-// early.
+// One day's puzzle. The shop's solution and the lesson are private to this module, so that no
+// route can show them early.
 import server/store
+import ./booking { Booking, Lesson, Title }
 import ./designer { Design }
 import ./judge
 import ./part { Part }
 import ./sequence { Score, Step }
 
 // `is_closed` is saved when `closes` has passed, so that a clock that's set back can't reopen a
-// puzzle whose solution is out.
+// puzzle whose solution is out. Only a booked part has a title, or a lesson.
 pub type Puzzle {
   pub readonly part: Part,
   solution: List<Step>,
   pub readonly opens: Moment,
   pub readonly closes: Moment,
   pub readonly is_closed: Bool = false,
+  pub readonly title: Title? = none,
+  lesson: Lesson? = none,
 }
 
 pub Puzzle is store.Row, Equal
@@ -22,9 +25,15 @@ pub fn Puzzle.new(design: Design, opens: Moment, closes: Moment) -> Puzzle {
   Puzzle { part: design.part, solution: design.solution, opens, closes }
 }
 
+pub fn Puzzle.booked(booking: Booking, opens: Moment, closes: Moment) -> Puzzle {
+  Booking { part, solution, title, lesson, working_orders: _ } = booking
+  Puzzle { part, solution, opens, closes, title, lesson }
+}
+
 pub fn Puzzle.closed(self) -> Puzzle {
   claim result.is_closed and result.part == @part and result.solution == @solution
   claim result.opens == @opens and result.closes == @closes
+  claim result.title == @title and result.lesson == @lesson
 
   Puzzle { ..self, is_closed: true }
 }
@@ -60,4 +69,11 @@ pub fn Puzzle.revealed_solution(self) -> List<Step>? {
   claim if result is some(steps) { steps == @solution and sequence.score(steps) == @par() }
 
   if @is_closed { @solution } else { none }
+}
+
+// A lesson may give the solution away.
+pub fn Puzzle.revealed_lesson(self) -> Lesson? {
+  claim result == if @revealed_solution() is none { none } else { @lesson }
+
+  if @is_closed { @lesson } else { none }
 }

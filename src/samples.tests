@@ -1,4 +1,5 @@
 // Parts and steps that several modules' tests share.
+import ./booking { Booking }
 import ./judge
 import ./machine { Punch }
 import ./part { Part }
@@ -17,6 +18,16 @@ pub fn step(
 pub fn deep_channel() -> Part { Part { flanges: [50, 40, 50], bends: [90, 90] } }
 
 pub fn zed() -> Part { Part { flanges: [40, 40, 40], bends: [90, -90] } }
+
+pub fn zed_booking() -> Booking {
+  Booking {
+    part: zed(),
+    solution: [step(1), step(2, :bottom)],
+    working_orders: 2,
+    title: "Zed",
+    lesson: "Turn it over.",
+  }
+}
 
 // Every step that the judge passes after `start`.
 pub fn clear_steps(part: Part, start: [Step]) -> List<Step> {
