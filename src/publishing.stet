@@ -26,15 +26,28 @@ pub fn add_jobs(edit router: http.Router<Text>) {
 pub fn prepare(edit state: State, edit tx: Tx) {
   shop_zone = settings.Given<Zone>.get()
   today = shop_day(shop_zone, tx.now)
-  for day in [today, day_after(today)] {
+
+  // A booked day gets its puzzle even if the server was off for all of it.
+  past_bookings = state.bookings.all().before(today).keys()
+  for day in past_bookings + [today, day_after(today)] {
     if state.puzzles.has(day) { continue }
 
-    // A seed that came from the date would let anyone work out tomorrow's part.
-    var rng = random.new(Random.bytes(8).load_le64(0))
-    design = designer.design(edit rng, bend_count(day))
-    puzzle = Puzzle(design, morning(shop_zone, day), morning(shop_zone, day_after(day)))
-    state.puzzles.insert(day, puzzle)
+    (opens, closes) = (morning(shop_zone, day), morning(shop_zone, day_after(day)))
+    puzzle = puzzle_for(state, day, opens, closes)
+    state.puzzles.insert(day, if tx.now >= closes { puzzle.closed() } else { puzzle })
   }
+}
+
+// The day's booked part, or else a new invention.
+fn puzzle_for(state: State, day: Date, opens: Moment, closes: Moment) -> Puzzle {
+  if state.bookings.get(day) is some(booking) {
+    if not booking.has_checked_solution() { panic("each booking was judged at the start") }
+    return Puzzle.booked(booking, opens, closes)
+  }
+
+  // A seed that came from the date would let anyone work out tomorrow's part.
+  var rng = random.new(Random.bytes(8).load_le64(0))
+  Puzzle(designer.design(edit rng, bend_count(day)), opens, closes)
 }
 
 // Saved parts were checked by the build that saved them, whose tools may have been different. A
@@ -42,6 +55,16 @@ pub fn prepare(edit state: State, edit tx: Tx) {
 pub fn check_saved_parts(state: State) {
   claim every day: Date {
     if succeeds and state.puzzles.row(day) is some(puzzle) { puzzle.has_checked_solution() }
+  }
+
+  claim every day: Date {
+    if succeeds and state.bookings.row(day) is some(booking) { booking.has_checked_solution() }
+  }
+
+  for row in state.bookings.all() {
+    if not row.value().has_checked_solution() {
+      fail error.other("this build fails the booking for {row.key()}. Have the tools changed?")
+    }
   }
 
   for row in state.puzzles.all() {

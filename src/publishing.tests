@@ -1,7 +1,8 @@
 import tzdata
 import ./designer { Design }
-import ./samples { deep_channel, step }
+import ./samples { deep_channel, step, zed_booking }
 import ./sequence { Step }
+import ./booking { Booking }
 
 fn moment(text: Str) -> Moment { time.parse(text) else panic("that's a time") }
 
@@ -62,4 +63,27 @@ test "a saved par that can now be beaten is refused, unless its day is over" {
   wasteful = [step(1, :top, :end), step(2, :top, :end, :gooseneck)]
   expect check_saved_parts(saved_channels(wasteful, is_closed: false)) fails error.Error { .. }
   expect check_saved_parts(saved_channels(wasteful, is_closed: true)) succeeds
+}
+
+test "a saved booking is accepted only if its solution still makes it" {
+  var state = State {}
+  state.bookings.insert(march(9), zed_booking())
+  expect check_saved_parts(state) succeeds
+
+  state.bookings.insert(march(10), Booking { ..zed_booking(), solution: [step(1), step(2)] })
+
+  expect check_saved_parts(state) fails error.Error { .. }
+}
+
+fn march(number: Int) -> Date { Date.of(2027, 3, number) else panic("that's a date") }
+
+test "booked days get their puzzles a day ahead, or closed if they were missed"
+    with settings.Given = settings.give(berlin()) {
+  var state = State {}, tx = saved_state.fake_tx("", moment("2027-03-08T12:00:00Z"))
+  for number in [6, 9, 10] { state.bookings.insert(march(number), zed_booking()) }
+  prepare(edit state, edit tx)
+
+  expect state.puzzles.all().to_list().map(((day, it)) => (day.day, it.title, it.is_closed))
+    == [(6, "Zed", true), (8, none, false), (9, "Zed", false)]
+  expect state.puzzles.get(march(9))?.opens == moment("2027-03-09T05:00:00Z")
 }

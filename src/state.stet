@@ -3,6 +3,8 @@
 import time { Date }
 import server/saved_state { Tx }
 import server/store
+import ./booking { Booking }
+import ./instructor
 import ./judge
 import ./puzzle { Puzzle }
 import ./sequence { Score, Step }
@@ -43,21 +45,46 @@ pub EntryIndexes is store.Indexes<(Text, Date), Entry> {
   }
 }
 
-// An entry's key is its player's id and its day.
+// An entry's key is its player's id and its day. A booking is only for the instructor to see. It's
+// copied into its day's puzzle when that's prepared, so `puzzles` has the same days and hours
+// whether they're booked or not.
 pub type State {
   pub puzzles: store.Table<Date, Puzzle, store.InMemory, PuzzleIndexes> = store.Table(),
   pub entries: store.Table<(Text, Date), Entry, store.InMemory, EntryIndexes> = store.Table(),
+  pub bookings: store.Table<Date, Booking> = store.Table(),
 }
 
 pub State is store.Tables
 
 pub const database = saved_state.Database<State>.new()
 
+// Whether the day has a puzzle that has begun. Setting the clock back doesn't undo that for one
+// that's closed or has been solved.
+pub fn State.puzzle_has_begun(self, day: Date, now: Moment) -> Bool {
+  puzzle = @puzzles.get(day) else return false
+  puzzle.is_published(now)
+    or puzzle.is_closed
+    or @entries.all_by(it => it.standing).under(day).count() > 0
+}
+
+// If the day has a puzzle, it's the booked one, or an invented one if there's no booking.
+fn State.follows_booking(self, day: Date) -> Bool {
+  puzzle = @puzzles.get(day) else return true
+  booking = @bookings.get(day) else return puzzle.title is none
+  puzzle == Puzzle.booked(booking, puzzle.opens, puzzle.closes)
+    or puzzle == Puzzle.booked(booking, puzzle.opens, puzzle.closes).closed()
+}
+
 // Deletes a removed member's rows. The library calls it as that member.
 pub fn State.remove_member(edit self, edit tx: Tx, _member_id: Str) {
-  State { puzzles: _, entries: _ } = self  // A new table won't compile until it's listed here.
+  // A new table won't compile until it's listed here.
+  State { puzzles: _, entries: _, bookings: _ } = self
   if tx.members.get(tx.user_id) is not none { panic("their account is gone by now") }
   _ = @entries.remove_range(:under(tx.user_id))
+}
+
+fn only_closes(old_row: Puzzle?, new_row: Puzzle?) -> Bool {
+  old_row is some(earlier) and new_row == some(earlier.closed())
 }
 
 pub State is saved_state.Stored {
@@ -67,31 +94,78 @@ pub State is saved_state.Stored {
   // This runs after every change, whichever route or job made it. If a rule is broken, nothing is
   // saved.
   fn rules(before: State, after: State, edit tx: Tx) {
-    State { puzzles, entries } = after  // A new table won't compile until it's listed here.
+    // A new table won't compile until it's listed here.
+    State { puzzles, entries, bookings } = after
 
     can_be_made = puzzles.all_changes(before.puzzles, (_, old_row, new_row) => {
-      if old_row is none and new_row is some(added) { added.has_checked_solution() } else { true }
+      added = new_row else return true
+      only_closes(old_row, new_row) or added.has_checked_solution()
     })
+      and bookings.all_changes(before.bookings, (_, _, new_row) => {
+        if new_row is some(booking) { booking.has_checked_solution() } else { true }
+      })
 
     kept_can_be_made =
       tx.keeps_rule("a part is saved only with a sequence that makes it", can_be_made)
     proved require kept_can_be_made
 
-    // This is only proved, since checking it would take another search.
+    // These are only proved, since checking them would take another search. A par that's copied
+    // from an earlier booking was proved when that was saved.
     if not tx.skips_proof {
       proved require every day: Date {
-        if before.puzzles.row(day) is none and puzzles.row(day) is some(added) {
+        if bookings.row(day) is some(added) and before.bookings.row(day) != some(added) {
           solver.is_unbeatable(added.part, added.par())
+        }
+      }
+
+      proved require every day: Date {
+        if puzzles.row(day) is some(added) {
+          solver.is_unbeatable(added.part, added.par())
+            or (before.puzzles.row(day) is some(earlier)
+              and earlier.part == added.part
+              and earlier.par() == added.par())
+            or (before.bookings.row(day) is some(booking)
+              and booking.part == added.part
+              and booking.par() == added.par())
         }
       }
     }
 
-    only_closes = puzzles.all_changes(before.puzzles, (_, old_row, new_row) => {
-      if old_row is some(earlier) { new_row == some(earlier.closed()) } else { true }
+    is_fixed = puzzles.all_changes(before.puzzles, (day, old_row, new_row) => {
+      not before.puzzle_has_begun(day, tx.now) or only_closes(old_row, new_row)
+    })
+      and bookings.all_changes(before.bookings, (day, _, _) => {
+        not before.puzzle_has_begun(day, tx.now)
+      })
+
+    kept_is_fixed = tx.keeps_rule("a day that has begun never changes, except to close", is_fixed)
+    proved require kept_is_fixed
+
+    same_hours = puzzles.all_changes(before.puzzles, (_, old_row, new_row) => {
+      earlier = old_row else return true
+      new_row is some(later) and later.opens == earlier.opens and later.closes == earlier.closes
     })
 
-    kept_only_closes = tx.keeps_rule("a puzzle never changes, except to close", only_closes)
-    proved require kept_only_closes
+    kept_same_hours = tx.keeps_rule("a day keeps its puzzle's hours", same_hours)
+    proved require kept_same_hours
+
+    by_instructor = tx.role >= instructor.role
+      or (bookings.all_changes(before.bookings, (_, _, _) => false)
+        and puzzles.all_changes(before.puzzles, (_, old_row, new_row) => {
+          old_row is none or only_closes(old_row, new_row)
+        }))
+
+    kept_by_instructor =
+      tx.keeps_rule("only the instructor changes a booking or replaces a puzzle", by_instructor)
+    proved require kept_by_instructor
+
+    as_booked = bookings.all_changes(before.bookings, (day, _, _) => after.follows_booking(day))
+      and puzzles.all_changes(before.puzzles, (day, old_row, new_row) => {
+        only_closes(old_row, new_row) or after.follows_booking(day)
+      })
+
+    kept_as_booked = tx.keeps_rule("a day's puzzle is the one that's booked, if any is", as_booked)
+    proved require kept_as_booked
 
     closes_on_time = puzzles.all_changes(before.puzzles, (_, _, new_row) => {
       if new_row is some(puzzle) and puzzle.is_closed { tx.now >= puzzle.closes } else { true }

@@ -3,7 +3,8 @@
 import server/members
 import ./designer { Design }
 import ./machine { Punch }
-import ./samples { deep_channel, step, zed }
+import ./part { Part }
+import ./samples { deep_channel, step, zed, zed_booking }
 
 const opens = Moment.from_ms(1_000_000)
 const closes = opens + 24h
@@ -46,12 +47,19 @@ test "a part is saved only with a sequence that makes it" {
   expect not is_allowed("", opens, state => state.puzzles.insert(day(3), striking))
 }
 
-test "a puzzle never changes, except to close" {
+test "nobody else changes a puzzle, except to close it" {
   other = zed_puzzle([step(2, :bottom), step(1)])
   expect not is_allowed("", opens, state => state.puzzles.put(day(1), other))
   expect not is_allowed("", closes, state => state.puzzles.put(day(1), other.closed()))
   expect not is_allowed("", closes, state => state.puzzles.remove(day(2)))
   expect not is_allowed("", opens, state => state.puzzles.put(day(2), zed_puzzle()))
+
+  var waiting = State {}, tx = saved_state.fake_tx("", opens - 1ms)
+  waiting.puzzles.insert(day(1), zed_puzzle())
+  var replaced = copy waiting
+  replaced.puzzles.put(day(1), other)
+  saved_state.run_rules(waiting, replaced, edit tx)
+  expect tx.broken_rule is not none
 }
 
 test "a puzzle doesn't close early" {
@@ -59,6 +67,87 @@ test "a puzzle doesn't close early" {
   expect is_allowed("", closes, state => state.puzzles.put(day(1), closed))
   expect not is_allowed("", closes - 1ms, state => state.puzzles.put(day(1), closed))
   expect not is_allowed("", opens, state => state.puzzles.insert(day(3), closed))
+}
+
+// As in `two_days`, but the first two puzzles are booked, and so are a third, which nobody has
+// solved, and a fourth day, which has no puzzle yet.
+fn booked_days() -> State {
+  var state = two_days()
+  for number in 1..=4 { state.bookings.insert(day(number), zed_booking()) }
+  booked = Puzzle.booked(zed_booking(), opens, closes)
+  state.puzzles.put(day(1), booked)
+  state.puzzles.put(day(2), booked.closed())
+  state.puzzles.put(day(3), booked)
+  state
+}
+
+// The name of the rule that's broken, or "" if none is.
+fn broken_rule(role: Int, now: Moment, make_edit: fn(edit State)) -> Text {
+  before = booked_days()
+  var after = copy before, tx = saved_state.fake_tx("somebody", now, role)
+  make_edit(edit after)
+  saved_state.run_rules(before, after, edit tx)
+  tx.broken_rule?.text() else ""
+}
+
+const early = opens - 1ms
+
+fn State.rebook(edit self, number: Int, booking: Booking) {
+  @bookings.put(day(number), booking)
+  if @puzzles.has(day(number)) {
+    @puzzles.put(day(number), Puzzle.booked(booking, opens, closes))
+  }
+}
+
+fn retitled() -> Booking { Booking { ..zed_booking(), title: "Step" } }
+
+test "only the instructor changes a booking" {
+  number = each(3, 4, 5)
+  expect broken_rule(instructor.role, early, state => state.rebook(number, retitled())) == ""
+  expect broken_rule(0, early, state => state.rebook(number, retitled())).starts_with("only the")
+  expect broken_rule(0, early, state => state.bookings.remove(day(4))).starts_with("only the")
+}
+
+test "a part is booked, or replaces another, only with a sequence that makes it" {
+  unfinished = Booking { ..zed_booking(), solution: [step(1)] }
+  expect broken_rule(instructor.role, early, state => state.rebook(4, unfinished))
+    == "a part is saved only with a sequence that makes it"
+  expect broken_rule(instructor.role, early, state => {
+    state.bookings.remove(day(3))
+    state.puzzles.put(day(3), zed_puzzle([step(1)]))
+  }) == "a part is saved only with a sequence that makes it"
+}
+
+test "not even the instructor changes a day that's solved, closed or past its morning" {
+  (number, now) = each((1, early), (2, early), (3, opens))
+  changed = each(
+    retitled(),
+    Booking { ..zed_booking(), lesson: none },
+    Booking { ..zed_booking(), working_orders: 1 },
+    Booking { ..zed_booking(), part: Part { ..zed(), flanges: [40, 40, 41] } },
+  )
+
+  expect broken_rule(instructor.role, now, state => state.rebook(number, changed))
+    == "a day that has begun never changes, except to close"
+}
+
+test "a waiting puzzle keeps its hours, and doesn't go away" {
+  (later_opens, later_closes) = each((opens + 1h, closes), (opens, closes + 1h))
+  moved = Puzzle.booked(zed_booking(), later_opens, later_closes)
+  expect broken_rule(instructor.role, early, state => state.puzzles.put(day(3), moved))
+    == "a day keeps its puzzle's hours"
+  expect broken_rule(instructor.role, early, state => state.puzzles.remove(day(3)))
+    == "a day keeps its puzzle's hours"
+}
+
+test "a day's puzzle is the one that's booked, if any is" {
+  (role, rule) = (instructor.role, "a day's puzzle is the one that's booked, if any is")
+  booked = Puzzle.booked(zed_booking(), opens, closes)
+  expect broken_rule(0, early, state => state.puzzles.insert(day(4), booked)) == ""
+  expect broken_rule(0, early, state => state.puzzles.insert(day(4), zed_puzzle())) == rule
+  expect broken_rule(0, early, state => state.puzzles.insert(day(5), booked)) == rule
+  expect broken_rule(role, early, state => state.bookings.put(day(3), retitled())) == rule
+  expect broken_rule(role, early, state => state.bookings.remove(day(3))) == rule
 }
 
 test "a player can change only their own entries" {
