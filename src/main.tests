@@ -380,7 +380,7 @@ fn set_up_player(name: Str) -> Customer {
   Customer {
     people: [player],
     staff: [the_instructor()],
-    staff_only: ["/checks"],
+    staff_only: ["/checks", "/schedule/*"],
     leavers: [(spare, spare.new_request("POST", "/logout", ""))],
   }
 }

@@ -38,6 +38,13 @@ pub fn prepare(edit state: State, edit tx: Tx) {
   }
 }
 
+// Brings a waiting puzzle into line with its day's booking. A day that has none yet is left to
+// `prepare`.
+pub fn remake_puzzle(edit state: State, day: Date) {
+  waiting = state.puzzles.get(day) else return
+  state.puzzles.put(day, puzzle_for(state, day, waiting.opens, waiting.closes))
+}
+
 // The day's booked part, or else a new invention.
 fn puzzle_for(state: State, day: Date, opens: Moment, closes: Moment) -> Puzzle {
   if state.bookings.get(day) is some(booking) {
@@ -108,7 +115,7 @@ fn morning(shop_zone: Zone, day: Date) -> Moment {
 }
 
 // The day whose morning was the latest.
-fn shop_day(shop_zone: Zone, now: Moment) -> Date {
+pub fn shop_day(shop_zone: Zone, now: Moment) -> Date {
   date = shop_zone.to_local(now).date
   if now >= morning(shop_zone, date) { return date }
   date.plus_days(-1) else panic("the clock is past the year 0")

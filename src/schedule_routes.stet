@@ -1,26 +1,84 @@
-// The routes by which the instructor checks the shop's own parts.
+// The routes by which the instructor checks the shop's own parts, and puts them on the calendar.
+import format
 import json { Json }
-import server/http { Request, Staff }
+import settings
+import time { Date }
+import zone { Zone }
+import server/http { Request, Response, Staff }
 import server/verbs { Verbs }
+import ./booking { Booking, Lesson, Title }
 import ./instructor
 import ./part { Part }
+import ./schedule { ShopTime }
 import ./sequence { Score, Step }
 import ./solver
+import ./state { database }
 
 pub fn add_routes(edit router: http.Router<Text>) {
-  router.with(instructor.routes, group => { group.read("POST /checks", check) })
+  router.with(instructor.routes, group => {
+    group.read("POST /checks", check)
+    group.read("GET /schedule", list)
+    group.write("PUT /schedule/:day", book)
+  })
 }
 
 data CheckReply { can_be_made: Bool, par: Score?, working_orders: Int, steps: List<Step> }
 CheckReply is Json { writes_null = true }
 
+fn check_reply(par: Score?, working_orders: Int, steps: [Step]) -> CheckReply {
+  CheckReply { can_be_made: par is not none, par, working_orders, steps }
+}
+
 fn check(_: Staff<Text>, request: Request, part: Part) -> CheckReply {
   findings = request.compute(() => solver.check(part))
-  par = findings.par()
-  CheckReply {
-    can_be_made: par is not none,
-    par,
-    working_orders: findings.working_orders,
-    steps: findings.steps,
+  check_reply(findings.par(), findings.working_orders, findings.steps)
+}
+
+data NewBooking is Json { part: format.Flat<Part>, title: Title, lesson: Lesson? }
+
+data BookingReply {
+  day: Date,
+  part: format.Flat<Part>,
+  title: Title,
+  lesson: Lesson?,
+  checked: format.Flat<CheckReply>,
+}
+
+BookingReply is Json { writes_null = true }
+
+fn booking_reply(day: Date, booking: Booking) -> BookingReply {
+  BookingReply {
+    day,
+    part: format.Flat(booking.part),
+    title: booking.title,
+    lesson: booking.lesson,
+    checked: format.Flat(check_reply(booking.par(), booking.working_orders, booking.solution)),
   }
+}
+
+// The search comes before the change, which players' attempts would have to wait for.
+fn book(caller: Staff<Text>, request: Request, day: Str, sent: NewBooking) -> Response {
+  findings = request.compute(() => solver.check(sent.part.value))
+  database.write(request, caller, (state, tx) => {
+    (date, booking) = schedule.book(
+      edit state,
+      tx,
+      settings.Given<Zone>.get(),
+      day,
+      findings,
+      sent.title,
+      sent.lesson,
+    )
+    http.json_of(200, booking_reply(date, booking))
+  })
+}
+
+fn shop_time() -> ShopTime { ShopTime(settings.Given<Zone>.get(), Clock.now()) }
+
+data ScheduleReply is Json { bookings: List<BookingReply> }
+
+fn list(_: Staff<Text>, request: Request) -> ScheduleReply {
+  time = shop_time()
+  upcoming = database.read(request, state => schedule.upcoming(state, time))
+  ScheduleReply { bookings: upcoming.map(((day, booking)) => booking_reply(day, booking)) }
 }

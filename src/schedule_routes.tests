@@ -1,7 +1,9 @@
 // The instructor's routes, on the real server. Each test begins on Monday 2027-03-01, just after
 // 09:00 UTC.
-import server/scenarios { Reply, TestClient, anonymous, checkpoint, run_command }
-import ./clients { attempt, instructor_key, sign_up, the_instructor }
+import server/scenarios {
+  Reply, TestClient, anonymous, checkpoint, day, kill, move_clock, run_command, start, wait,
+}
+import ./clients { attempt, instructor_key, sign_up, the_instructor, todays_part }
 import ./judge
 import ./main
 import ./samples { step }
@@ -21,6 +23,33 @@ fn fields(written: Str) -> Text {
 fn part_of(written: Str) -> Part { json.decode<Part>("\{{fields(written)}}") }
 
 fn ask_check(written: Str) -> Reply { the_instructor().post("/checks", "\{{fields(written)}}") }
+
+// `date` is a day of 2027, such as "03-02", or else a word.
+fn schedule_path(date: Str) -> Text {
+  if date.has('-') { "/schedule/2027-{date}" } else { "/schedule/{date}" }
+}
+
+fn put_part(date: Str, written: Str, title: Str = "A part", lesson: Str? = none) -> Reply {
+  extra = if lesson is some(text) { ",\"lesson\":{json.quote(text)}" } else { "" }
+  body = "\{{fields(written)},\"title\":{json.quote(title)}{extra}}"
+  the_instructor().put(schedule_path(date), body)
+}
+
+fn refusal(reply: Reply) -> Text { "{reply.status()} {reply.text_at("error")}" }
+
+// Each listed booking's day and title.
+fn booked_days() -> List<Text> {
+  listed = the_instructor().get("/schedule")
+  List.filled_by(listed.int_at("bookings.size"), i => {
+    "{listed.text_at("bookings.{i}.day").trim_prefix("2027-")} {listed.text_at("bookings.{i}.title")}"
+  })
+}
+
+// Waits until a time in 2027, such as "03-02T06:00:00", in UTC.
+fn wait_until(time_of_year: Str) {
+  until = time.parse("2027-{time_of_year}Z") else panic("that's a time")
+  wait(until - Clock.now() + 1ms)  // `wait` drops any fraction of a millisecond.
+}
 
 fn steps_in(reply: Reply) -> List<Step> { json.decode<List<Step>>(reply.json_at("steps")) }
 
@@ -62,7 +91,7 @@ test "a check gives a part's par, its working orders and a best solution, and sa
       expect sequence.score(steps_in(reply)) == par
     }
 
-    expect scenarios.stored_rows() == before
+    expect scenarios.stored_rows() == before and booked_days() == []
   })
 }
 
@@ -74,6 +103,7 @@ test "a check of a part that can't be made gives a longest clear sequence" {
       expect reply.json_at("par") == "null" and reply.int_at("working_orders") == 0
       expect steps_in(reply).size == longest
       expect judge.verdict(part_of(written), steps_in(reply)) is :unfinished
+      expect refusal(put_part("03-05", written)) == "422 cannot_be_made"
     }
   })
 }
@@ -81,17 +111,22 @@ test "a check of a part that can't be made gives a longest clear sequence" {
 test "a malformed part is refused with the reason" {
   with_server(() => {
     for (written, reason) in malformed_parts {
-      reply = ask_check(written)
-      expect reply.status() == 400 and reply.text_at("message").contains(reason)
+      for reply in [ask_check(written), put_part("03-05", written), put_part("03-01", written)] {
+        expect reply.status() == 400 and reply.text_at("message").contains(reason)
+      }
     }
 
     expect ask_check("400,400,300 / 135,-1").status() == 200
   })
 }
 
-// The status from each of the instructor's routes, for a body that would get 400.
+// The status from each of the instructor's routes, with a body that would get 400.
 fn statuses_for(caller: TestClient) -> List<Int> {
-  [("POST", "/checks")].map(((method, path)) => caller.call(method, path, "[]").status())
+  [
+    caller.post("/checks", "[]"),
+    caller.put("/schedule/2027-03-02", "[]"),
+    caller.get("/schedule"),
+  ].map(it => it.status())
 }
 
 fn with_token(token: Str) -> TestClient {
@@ -131,7 +166,154 @@ test "a key needs 16 characters, however many bytes they take" {
     expect refused.exit_code == 2 and refused.stderr.contains("at least 16 characters")
     expect not refused.stderr.contains(letter.repeat(15))
 
-    scenarios.start(["INSTRUCTOR_KEY={letter.repeat(16)}"])
+    start(["INSTRUCTOR_KEY={letter.repeat(16)}"])
     expect statuses_for(with_token(letter.repeat(16))).has(400)
+  })
+}
+
+const advice = "Keep the long side toward you."
+
+test "a booking is confirmed with its check, and players see no change" {
+  with_server(() => {
+    listed = anonymous().get("/parts").body
+    booked = put_part("03-02", tray, "Cable tray", advice)
+    expect booked.status() == 200
+    expect booked.body
+      == `{"day":"2027-03-02","flanges":[40,200,40],"bends":[90,90],"title":"Cable tray",`
+        + `"lesson":"Keep the long side toward you.",`
+        + ask_check(tray).body[1..]
+    expect booked.json_at("par") == `{"flips":1,"tool_changes":0}`
+    expect the_instructor().get("/schedule").json_at("bookings.0") == booked.body
+
+    expect anonymous().get("/parts/2027-03-02").status() == 404
+    expect the_instructor().get("/parts/2027-03-02").status() == 404
+    expect anonymous().get("/parts").body == listed
+  })
+}
+
+test "a title has up to 80 characters and isn't blank, and a lesson has up to 1,000" {
+  with_server(() => {
+    for title in ["", " \t", "\u{a0}\u{3000}", "t".repeat(81)] {
+      reply = put_part("03-05", tray, title)
+      expect reply.status() == 400 and reply.text_at("field") == "title"
+    }
+
+    expect the_instructor().put("/schedule/2027-03-05", "\{{fields(tray)}}").status() == 400
+    wordy = put_part("03-05", tray, lesson: "l".repeat(1_001))
+    expect wordy.status() == 400 and wordy.text_at("field") == "lesson"
+    expect booked_days() == []
+
+    expect put_part("03-05", tray, "𝕋".repeat(80), "𝕃".repeat(1_000)).status() == 200
+    expect put_part("03-05", tray).json_at("lesson") == "null"
+  })
+}
+
+test "a day can be booked until it begins, and up to 90 days ahead" {
+  with_server(() => {
+    // These refusals come before the one for a part that can't be made.
+    for written in [angle, "400,400 / 90"] {
+      for date in ["today", "03-01", "02-20"] {
+        expect refusal(put_part(date, written)) == "409 day_has_begun"
+      }
+
+      expect refusal(put_part("05-31", written)) == "422 too_far_ahead"
+    }
+
+    expect put_part(each("tomorrow", "02-30"), angle).status() == 404
+    expect booked_days() == []
+    expect put_part("05-30", angle).status() == 200
+
+    wait_until("03-02T05:59:59")
+    expect put_part("05-31", hook).status() == 422 and put_part("03-02", tray).status() == 200
+    wait_until("03-02T06:00:00")
+    expect put_part("05-31", hook).status() == 200 and put_part("03-02", tray).status() == 409
+  })
+}
+
+test "a booked part opens, is played and ranked, and closes" {
+  with_server(() => {
+    ann = sign_up("ann")
+    expect put_part("03-02", tray, "Cable tray", advice).status() == 200
+
+    wait_until("03-02T06:00:00")
+    open = anonymous().get("/parts/today")
+    expect todays_part() == part_of(tray) and open.text_at("title") == "Cable tray"
+    expect open.json_at("lesson") == "null" and open.json_at("solution") == "null"
+    expect booked_days() == [] and put_part("03-02", angle).status() == 409
+    expect anonymous().get("/parts/today/side-view.svg").body.contains(">200<")
+
+    failure = attempt(ann, [step(1, :top, :end)]).json_at("failure")
+    expect failure
+      == `{"step":1,"reason":"collision","angle":0,"collisions":`
+        + `[{"flange":2,"hits":"frame"},{"flange":3,"hits":"frame"}]}`
+    solved = attempt(ann, [step(1), step(2, :top, :end)])
+    expect solved.int_at("rank") == 1 and solved.json_at("score") == `{"flips":1,"tool_changes":0}`
+
+    // As with any part, the solution comes out once the job has saved that the day is closed.
+    wait_until("03-03T06:00:01")
+    closed = anonymous().get("/parts/2027-03-02")
+    expect closed.int_at("solution.size") == 2 and closed.text_at("lesson") == advice
+    expect anonymous().get("/parts/today").json_at("title") == "null"
+  })
+}
+
+test "a booked day that the server misses appears closed, with an empty ranking" {
+  with_server(() => {
+    // One day's puzzle is prepared before the server stops, and the other's isn't.
+    expect put_part("03-06", hook, "Hook", advice).status() == 200
+    wait_until(each("03-05T12:00:00", "03-02T12:00:00"))
+    kill()
+    wait_until("03-08T12:00:00")
+    start([])
+
+    missed = anonymous().get("/parts/2027-03-06")
+    expect json.decode<Part>(missed.body) == part_of(hook) and missed.json_at("is_open") == "false"
+    expect missed.int_at("solution.size") == 3 and missed.text_at("lesson") == advice
+    expect anonymous().get("/parts/2027-03-06/ranking").int_at("players") == 0
+    expect anonymous().get("/parts/2027-03-07").status() == 404
+    expect anonymous().get("/parts/2027-03-08").json_at("title") == "null"
+  })
+}
+
+test "a day that's solved or closed has begun, even if the clock is set back" {
+  with_server(() => {
+    expect put_part("03-02", tray).status() == 200
+    wait_until("03-02T07:00:00")
+    if each(true, false) {
+      expect attempt(sign_up("ann"), [step(1), step(2, :top, :end)]).int_at("rank") == 1
+      move_clock(-2h)
+    } else {
+      wait(day)
+      move_clock(-day * 2)
+    }
+
+    expect refusal(put_part("03-02", angle)) == "409 day_has_begun" and booked_days() == []
+  })
+}
+
+test "a booked day has the hours that an invented one would, when SHOP_ZONE changes" {
+  with_server(() => {
+    expect put_part("03-05", hook).status() == 200
+    start(["SHOP_ZONE=America/Chicago"])
+    expect put_part("03-02", tray).status() == 200
+
+    wait_until("03-02T06:00:00")
+    expect todays_part() == part_of(tray)
+    wait_until("03-05T11:59:59")
+    expect anonymous().get("/parts/2027-03-05").status() == 404 and booked_days().size == 1
+    wait_until("03-05T12:00:00")
+    expect todays_part() == part_of(hook) and booked_days() == []
+  })
+}
+
+test "the key is never saved or logged" {
+  with_server(() => {
+    since = checkpoint()
+    start([])
+    _ = (put_part("03-02", tray), put_part("03-01", tray), ask_check(tray), booked_days())
+    _ = (attempt(the_instructor(), [step(1)]), statuses_for(with_token("{instructor_key}1")))
+    wait(1m)
+    expect since.was_logged("/schedule") and not since.was_logged(instructor_key)
+    expect scenarios.count_writes_containing(instructor_key) == 0
   })
 }

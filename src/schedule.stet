@@ -1,0 +1,74 @@
+// The instructor's calendar: which days can be booked, and with what.
+import error
+import time { Date }
+import zone { Zone }
+import server/saved_state { Tx }
+import ./booking { Booking, Lesson, Title }
+import ./instructor
+import ./publishing
+import ./solver { Findings }
+import ./state { State }
+
+const max_days_ahead = 90
+
+// `today` is the day whose morning was the latest, by the shop's clock.
+pub data ShopTime { now: Moment, today: Date }
+
+pub fn ShopTime.new(shop_zone: Zone, now: Moment) -> ShopTime {
+  ShopTime { now, today: publishing.shop_day(shop_zone, now) }
+}
+
+// A puzzle has its own morning, which may be that of an earlier SHOP_ZONE.
+fn has_begun(state: State, day: Date, time: ShopTime) -> Bool {
+  if state.puzzles.has(day) { state.puzzle_has_begun(day, time.now) } else { day <= time.today }
+}
+
+// The day that `name` gives, if it hasn't begun.
+pub fn coming_day(state: State, name: Str, time: ShopTime) -> Date {
+  if name == "today" { fail begun() }
+  day = error.found(Date.parse(name))
+  if has_begun(state, day, time) { fail begun() }
+  day
+}
+
+fn begun() -> error.Error { error.conflict("that day has begun", code: "day_has_begun") }
+
+// Soonest first.
+pub fn upcoming(state: State, time: ShopTime) -> List<(Date, Booking)> {
+  state.bookings.all().to_list().filter(((day, _)) => not has_begun(state, day, time))
+}
+
+// Replaces whatever was waiting for the day.
+pub fn book(
+  edit state: State,
+  tx: Tx,
+  shop_zone: Zone,
+  name: Str,
+  findings: Findings,
+  title: Title,
+  lesson: Lesson?,
+) -> (Date, Booking) {
+  if tx.role < instructor.role { fail error.forbidden() }
+
+  time = ShopTime(shop_zone, tx.now)
+  day = coming_day(state, name, time)
+  if day.day_number() - time.today.day_number() > max_days_ahead {
+    fail error.new(422, "that day is over {max_days_ahead} days away", code: "too_far_ahead")
+  }
+
+  if findings.par() is none {
+    fail error.new(422, "that part can't be made", code: "cannot_be_made")
+  }
+
+  booking = Booking {
+    part: findings.part,
+    solution: findings.steps,
+    working_orders: findings.working_orders,
+    title,
+    lesson,
+  }
+
+  state.bookings.put(day, booking)
+  publishing.remake_puzzle(edit state, day)
+  (day, booking)
+}
