@@ -21,6 +21,14 @@ pub data Part { flanges: List<Length>, bends: List<Angle> }
 
 pub Part is Json
 
+// Whether it's the same piece of metal, perhaps read from its other end or turned over.
+pub fn Part.is_same_as(self, other: Part) -> Bool {
+  backward = Part { flanges: other.flanges.reversed(), bends: other.bends.reversed() }
+  [other, backward].any(it => {
+    it.flanges == @flanges and (it.bends == @bends or it.bends == @bends.map<Angle>(bend => -bend))
+  })
+}
+
 // The middle line of the finished sheet. Its first flange runs along the x axis, top face up.
 pub fn Part.side_view(self) -> List<Point> {
   var points: List<Point> = [Point { x: 0, y: 0 }], half_degrees = 0

@@ -5,6 +5,7 @@ import zone { Zone }
 import server/saved_state { Tx }
 import ./booking { Booking, Lesson, Title }
 import ./instructor
+import ./part { Part }
 import ./publishing
 import ./solver { Findings }
 import ./state { State }
@@ -60,6 +61,10 @@ pub fn book(
     fail error.new(422, "that part can't be made", code: "cannot_be_made")
   }
 
+  if other_day_of(state, findings.part, day, tx.now) is some(other) {
+    fail error.conflict("that part is already the one for {in_words(other)}", code: "same_part")
+  }
+
   booking = Booking {
     part: findings.part,
     solution: findings.steps,
@@ -71,4 +76,25 @@ pub fn book(
   state.bookings.put(day, booking)
   publishing.remake_puzzle(edit state, day)
   (day, booking)
+}
+
+// An error's message takes numbers, but not a Date.
+fn in_words(date: Date) -> error.Sentence {
+  "{date.year}-{date.month / 10}{date.month % 10}-{date.day / 10}{date.day % 10}"
+}
+
+// Another day that has this part, and so would give out its solution. An invented part that's still
+// waiting doesn't count, since that would show it early.
+fn other_day_of(state: State, part: Part, day: Date, now: Moment) -> Date? {
+  for row in state.bookings.all() {
+    if row.key() != day and row.value().part.is_same_as(part) { return row.key() }
+  }
+
+  for row in state.puzzles.all() {
+    if row.value().part.is_same_as(part) and state.puzzle_has_begun(row.key(), now) {
+      return row.key()
+    }
+  }
+
+  none
 }

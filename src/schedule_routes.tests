@@ -317,3 +317,40 @@ test "the key is never saved or logged" {
     expect scenarios.count_writes_containing(instructor_key) == 0
   })
 }
+
+fn is_refused_for(reply: Reply, date: Str) -> Bool {
+  refusal(reply) == "409 same_part" and reply.text_at("message").contains("2027-{date}")
+}
+
+fn written_form(part: Part) -> Text {
+  "{part.flanges.map(it => "{it}").join(",")} / {part.bends.map(it => "{it}").join(",")}"
+}
+
+test "the same part can't be booked twice, and bookings survive a crash" {
+  with_server(() => {
+    expect put_part("05-30", angle, "Angle").status() == 200
+    expect put_part("03-02", tray, "Cable tray").status() == 200
+    expect put_part("03-04", hook).status() == 200
+    expect put_part("03-04", hook, "Hook").status() == 200
+    for same in [
+      hook,
+      "30,80,120,50 / 120,-90,90",
+      "50,120,80,30 / -90,90,-120",
+      "30,80,120,50 / -120,90,-90",
+    ] {
+      expect is_refused_for(put_part("03-05", same), "03-04")
+    }
+
+    expect is_refused_for(put_part("03-05", written_form(todays_part())), "03-01")
+    expect refusal(put_part("05-31", hook)) == "422 too_far_ahead"
+
+    if each(true, false) { kill() } else { scenarios.power_loss() }
+    start([])
+    expect booked_days() == ["03-02 Cable tray", "03-04 Hook", "05-30 Angle"]
+
+    // A part that's replaced is free again, and one that has been published never is.
+    expect put_part("03-04", hat).status() == 200 and put_part("03-05", hook).status() == 200
+    wait(day * 2)
+    expect is_refused_for(put_part("03-09", tray), "03-02")
+  })
+}
