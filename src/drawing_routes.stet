@@ -15,7 +15,9 @@ pub fn add_routes(edit router: http.Router<Text>) {
   router.read("POST /parts/:day/swings.svg", swings)
 }
 
-fn svg(picture: Html) -> Response { http.bytes(200, "image/svg+xml", picture.xml().into_bytes()) }
+pub fn svg(picture: Html) -> Response {
+  http.bytes(200, "image/svg+xml", picture.xml().into_bytes())
+}
 
 fn side_view(_: Anyone, day: Str) -> Response {
   svg(drawing.side_view(days.find(database.state(), day, Clock.now()).puzzle.part))

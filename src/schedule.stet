@@ -25,7 +25,7 @@ fn has_begun(state: State, day: Date, time: ShopTime) -> Bool {
 }
 
 // The day that `name` gives, if it hasn't begun.
-pub fn coming_day(state: State, name: Str, time: ShopTime) -> Date {
+fn coming_day(state: State, name: Str, time: ShopTime) -> Date {
   if name == "today" { fail begun() }
   day = error.found(Date.parse(name))
   if has_begun(state, day, time) { fail begun() }
@@ -33,6 +33,12 @@ pub fn coming_day(state: State, name: Str, time: ShopTime) -> Date {
 }
 
 fn begun() -> error.Error { error.conflict("that day has begun", code: "day_has_begun") }
+
+// The booking of the day that `name` gives, if that hasn't begun.
+pub fn waiting(state: State, name: Str, time: ShopTime) -> (Date, Booking) {
+  day = coming_day(state, name, time)
+  (day, error.found(state.bookings.get(day)))
+}
 
 // Soonest first.
 pub fn upcoming(state: State, time: ShopTime) -> List<(Date, Booking)> {
@@ -76,6 +82,15 @@ pub fn book(
   state.bookings.put(day, booking)
   publishing.remake_puzzle(edit state, day)
   (day, booking)
+}
+
+// The day gets an invented part instead.
+pub fn withdraw(edit state: State, tx: Tx, shop_zone: Zone, name: Str) {
+  if tx.role < instructor.role { fail error.forbidden() }
+
+  (day, _) = waiting(state, name, ShopTime(shop_zone, tx.now))
+  state.bookings.remove(day)
+  publishing.remake_puzzle(edit state, day)
 }
 
 // An error's message takes numbers, but not a Date.

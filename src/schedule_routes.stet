@@ -7,6 +7,8 @@ import zone { Zone }
 import server/http { Request, Response, Staff }
 import server/verbs { Verbs }
 import ./booking { Booking, Lesson, Title }
+import ./drawing
+import ./drawing_routes
 import ./instructor
 import ./part { Part }
 import ./schedule { ShopTime }
@@ -19,6 +21,8 @@ pub fn add_routes(edit router: http.Router<Text>) {
     group.read("POST /checks", check)
     group.read("GET /schedule", list)
     group.write("PUT /schedule/:day", book)
+    group.write("DELETE /schedule/:day", withdraw)
+    group.read("GET /schedule/:day/side-view.svg", side_view)
   })
 }
 
@@ -73,6 +77,13 @@ fn book(caller: Staff<Text>, request: Request, day: Str, sent: NewBooking) -> Re
   })
 }
 
+fn withdraw(caller: Staff<Text>, request: Request, day: Str) -> Response {
+  database.write(request, caller, (state, tx) => {
+    schedule.withdraw(edit state, tx, settings.Given<Zone>.get(), day)
+    http.empty(204)
+  })
+}
+
 fn shop_time() -> ShopTime { ShopTime(settings.Given<Zone>.get(), Clock.now()) }
 
 data ScheduleReply is Json { bookings: List<BookingReply> }
@@ -81,4 +92,9 @@ fn list(_: Staff<Text>, request: Request) -> ScheduleReply {
   time = shop_time()
   upcoming = database.read(request, state => schedule.upcoming(state, time))
   ScheduleReply { bookings: upcoming.map(((day, booking)) => booking_reply(day, booking)) }
+}
+
+fn side_view(_: Staff<Text>, day: Str) -> Response {
+  (_, booking) = schedule.waiting(database.state(), day, shop_time())
+  drawing_routes.svg(drawing.side_view(booking.part))
 }

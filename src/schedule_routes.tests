@@ -35,6 +35,10 @@ fn put_part(date: Str, written: Str, title: Str = "A part", lesson: Str? = none)
   the_instructor().put(schedule_path(date), body)
 }
 
+fn delete_part(date: Str) -> Reply { the_instructor().delete(schedule_path(date)) }
+
+fn draw_part(date: Str) -> Reply { the_instructor().get("{schedule_path(date)}/side-view.svg") }
+
 fn refusal(reply: Reply) -> Text { "{reply.status()} {reply.text_at("error")}" }
 
 // Each listed booking's day and title.
@@ -126,6 +130,8 @@ fn statuses_for(caller: TestClient) -> List<Int> {
     caller.post("/checks", "[]"),
     caller.put("/schedule/2027-03-02", "[]"),
     caller.get("/schedule"),
+    caller.get("/schedule/2027-03-02/side-view.svg"),
+    caller.delete("/schedule/2027-03-02"),
   ].map(it => it.status())
 }
 
@@ -240,6 +246,7 @@ test "a booked part opens, is played and ranked, and closes" {
     expect todays_part() == part_of(tray) and open.text_at("title") == "Cable tray"
     expect open.json_at("lesson") == "null" and open.json_at("solution") == "null"
     expect booked_days() == [] and put_part("03-02", angle).status() == 409
+    expect delete_part("03-02").status() == 409
     expect anonymous().get("/parts/today/side-view.svg").body.contains(">200<")
 
     failure = attempt(ann, [step(1, :top, :end)]).json_at("failure")
@@ -288,6 +295,7 @@ test "a day that's solved or closed has begun, even if the clock is set back" {
     }
 
     expect refusal(put_part("03-02", angle)) == "409 day_has_begun" and booked_days() == []
+    expect delete_part("03-02").status() == 409 and draw_part("03-02").status() == 409
   })
 }
 
@@ -352,5 +360,49 @@ test "the same part can't be booked twice, and bookings survive a crash" {
     expect put_part("03-04", hat).status() == 200 and put_part("03-05", hook).status() == 200
     wait(day * 2)
     expect is_refused_for(put_part("03-09", tray), "03-02")
+  })
+}
+
+test "a booking is drawn as it will be on its day, and an invented part isn't drawn early" {
+  with_server(() => {
+    expect draw_part("03-02").status() == 404
+    expect put_part("03-02", hat).status() == 200
+    picture = draw_part("03-02")
+    expect picture.header("content-type").starts_with("image/svg+xml")
+    expect picture.body.count("<circle") == 8
+
+    wait(day)
+    expect anonymous().get("/parts/today/side-view.svg").body == picture.body
+    expect draw_part("03-02").status() == 409
+  })
+}
+
+test "drawing or withdrawing needs a day that hasn't begun, and then a booking" {
+  with_server(() => {
+    before = scenarios.stored_rows()
+    for date in ["today", "03-01", "02-20"] {
+      expect draw_part(date).status() == 409 and delete_part(date).status() == 409
+    }
+
+    for date in ["03-02", "03-05", "12-31", "02-30", "tomorrow"] {
+      expect draw_part(date).status() == 404 and delete_part(date).status() == 404
+    }
+
+    expect scenarios.stored_rows() == before
+  })
+}
+
+test "a withdrawn day gets an invented part on time, and its part can be booked again" {
+  with_server(() => {
+    expect put_part("03-04", hook).status() == 200
+    wait_until(each("03-04T05:59:59", "03-01T12:00:00"))
+    expect delete_part("03-04").status() == 204
+    expect delete_part("03-04").status() == 404
+
+    wait_until("03-04T06:00:00")
+    invented = anonymous().get("/parts/today")
+    expect invented.text_at("day") == "2027-03-04" and invented.int_at("bends.size") == 5
+    expect invented.json_at("title") == "null"
+    expect put_part("03-06", hook).status() == 200
   })
 }
