@@ -406,3 +406,18 @@ test "a withdrawn day gets an invented part on time, and its part can be booked 
     expect put_part("03-06", hook).status() == 200
   })
 }
+
+test "a day that was solved has still begun after its players leave" {
+  with_server(() => {
+    expect put_part("03-02", tray).status() == 200
+    wait_until("03-02T07:00:00")
+    ann = sign_up("ann")
+    expect attempt(ann, [step(1), step(2, :top, :end)]).int_at("rank") == 1
+    expect ann.delete("/me").status() == 204
+    wait(1m)
+    expect anonymous().get("/parts/today/ranking").int_at("players") == 0
+
+    move_clock(-2h)
+    expect put_part("03-02", angle).status() == 409 and delete_part("03-02").status() == 409
+  })
+}

@@ -52,6 +52,9 @@ pub type State {
   pub puzzles: store.Table<Date, Puzzle, store.InMemory, PuzzleIndexes> = store.Table(),
   pub entries: store.Table<(Text, Date), Entry, store.InMemory, EntryIndexes> = store.Table(),
   pub bookings: store.Table<Date, Booking> = store.Table(),
+
+  // The days whose rankings have lost a player. Such a day has begun, even if nobody is left.
+  pub days_with_leavers: store.Table<Date, ()> = store.Table(),
 }
 
 pub State is store.Tables
@@ -65,6 +68,7 @@ pub fn State.puzzle_has_begun(self, day: Date, now: Moment) -> Bool {
   puzzle.is_published(now)
     or puzzle.is_closed
     or @entries.all_by(it => it.standing).under(day).count() > 0
+    or @days_with_leavers.has(day)
 }
 
 // If the day has a puzzle, it's the booked one, or an invented one if there's no booking.
@@ -78,8 +82,11 @@ fn State.follows_booking(self, day: Date) -> Bool {
 // Deletes a removed member's rows. The library calls it as that member.
 pub fn State.remove_member(edit self, edit tx: Tx, _member_id: Str) {
   // A new table won't compile until it's listed here.
-  State { puzzles: _, entries: _, bookings: _ } = self
+  // A new table won't compile until it's listed here.
+  State { puzzles: _, entries: _, bookings: _, days_with_leavers: _ } = self
   if tx.members.get(tx.user_id) is not none { panic("their account is gone by now") }
+  for (_, day) in @entries.all().under(tx.user_id).keys() { @days_with_leavers.put(day, ()) }
+
   _ = @entries.remove_range(:under(tx.user_id))
 }
 
@@ -95,7 +102,8 @@ pub State is saved_state.Stored {
   // saved.
   fn rules(before: State, after: State, edit tx: Tx) {
     // A new table won't compile until it's listed here.
-    State { puzzles, entries, bookings } = after
+    // A new table won't compile until it's listed here.
+    State { puzzles, entries, bookings, days_with_leavers } = after
 
     can_be_made = puzzles.all_changes(before.puzzles, (_, old_row, new_row) => {
       added = new_row else return true
@@ -205,5 +213,15 @@ pub State is saved_state.Stored {
 
     kept_stays = tx.keeps_rule("an entry is deleted only once its player's account is", stays)
     proved require kept_stays
+
+    stays_begun = days_with_leavers.all_changes(before.days_with_leavers, (_, _, new_row) => {
+      new_row is not none
+    })
+      and entries.all_changes(before.entries, ((_, day), _, new_row) => {
+        new_row is not none or days_with_leavers.has(day)
+      })
+
+    kept_stays_begun = tx.keeps_rule("a day that was solved is never forgotten", stays_begun)
+    proved require kept_stays_begun
   }
 }

@@ -154,7 +154,10 @@ test "a player can change only their own entries" {
   improved = zed_entry(:straight)
   expect is_allowed("ann", opens, state => state.entries.put(("ann", day(1)), improved))
   expect not is_allowed("bo", opens, state => state.entries.put(("ann", day(1)), improved))
-  expect not is_allowed("bo", opens, state => state.entries.remove(("ann", day(1))))
+  expect not is_allowed("bo", opens, state => {
+    state.entries.remove(("ann", day(1)))
+    state.days_with_leavers.put(day(1), ())
+  })
 }
 
 test "an entry makes its day's part, while that's open" {
@@ -188,7 +191,21 @@ test "an entry is deleted only once its player's account is" {
   expect tx.broken_rule?.text() == "an entry is deleted only once its player's account is"
 
   // Ann has no account.
-  expect is_allowed("ann", tx.now, state => state.entries.remove(("ann", day(1))))
+  expect is_allowed("ann", tx.now, state => {
+    state.entries.remove(("ann", day(1)))
+    state.days_with_leavers.put(day(1), ())
+  })
+}
+
+test "a day that was solved is never forgotten" {
+  expect not is_allowed("ann", opens, state => state.entries.remove(("ann", day(1))))
+
+  var before = two_days(), tx = saved_state.fake_tx("", opens)
+  before.days_with_leavers.put(day(1), ())
+  var after = copy before
+  after.days_with_leavers.remove(day(1))
+  saved_state.run_rules(before, after, edit tx)
+  expect tx.broken_rule?.text() == "a day that was solved is never forgotten"
 }
 
 test "a removed member's entries are deleted, and nobody else's are" {
