@@ -4,8 +4,10 @@ import server/http { Anyone, Response, SignedIn }
 import server/verbs { Verbs }
 import ./days
 import ./drawing
+import ./part { Part }
 import ./sequence { Attempt }
 import ./state { database }
+import ./unsaved
 
 pub fn add_routes(edit router: http.Router<Text>) {
   router.read("GET /parts/:day/side-view.svg", side_view)
@@ -19,10 +21,13 @@ pub fn svg(picture: Html) -> Response {
   http.bytes(200, "image/svg+xml", picture.xml().into_bytes())
 }
 
-fn side_view(_: Anyone, day: Str) -> Response {
-  svg(drawing.side_view(days.find(database.state(), day, Clock.now()).puzzle.part))
+fn published_part(day: Str) -> Part {
+  now = unsaved.settled_now()
+  days.find(database.state(), day, now).puzzle.part
 }
 
+fn side_view(_: Anyone, day: Str) -> Response { svg(drawing.side_view(published_part(day))) }
+
 fn swings(_: SignedIn<Text>, day: Str, sent: Attempt) -> Response {
-  svg(drawing.swings(days.find(database.state(), day, Clock.now()).puzzle.part, sent.steps))
+  svg(drawing.swings(published_part(day), sent.steps))
 }

@@ -12,6 +12,7 @@ import ./part { Angle, Length }
 import ./puzzle { Puzzle }
 import ./sequence { Score, Step }
 import ./state { State, database }
+import ./unsaved
 
 pub fn add_routes(edit router: http.Router<Text>) {
   router.read("GET /machine", show_machine)
@@ -73,7 +74,10 @@ fn part_reply(day: Date, puzzle: Puzzle, now: Moment) -> PartReply {
   }
 }
 
-fn show(_: Anyone, day: Str) -> PartReply { named_part(database.state(), day, Clock.now()) }
+fn show(_: Anyone, day: Str) -> PartReply {
+  now = unsaved.settled_now()
+  named_part(database.state(), day, now)
+}
 
 // privacy.stet proves that this keeps the secrets, so put any new logic here and not in `show`.
 pub fn named_part(state: State, name: Str, now: Moment) -> PartReply {
@@ -85,7 +89,7 @@ data PartsReply { parts: List<PartReply>, next: Text? }
 PartsReply is Json { writes_null = true }
 
 fn list(_: Anyone, request: Request, wanted: Page) -> PartsReply {
-  now = Clock.now()
+  now = unsaved.settled_now()
   database.read(request, state => newest_parts(state, wanted, now))
 }
 

@@ -25,7 +25,7 @@ fn has_begun(state: State, day: Date, time: ShopTime) -> Bool {
 }
 
 // The day that `name` gives, if it hasn't begun.
-fn coming_day(state: State, name: Str, time: ShopTime) -> Date {
+pub fn coming_day(state: State, name: Str, time: ShopTime) -> Date {
   if name == "today" { fail begun() }
   day = error.found(Date.parse(name))
   if has_begun(state, day, time) { fail begun() }
@@ -33,12 +33,6 @@ fn coming_day(state: State, name: Str, time: ShopTime) -> Date {
 }
 
 fn begun() -> error.Error { error.conflict("that day has begun", code: "day_has_begun") }
-
-// The booking of the day that `name` gives, if that hasn't begun.
-pub fn waiting(state: State, name: Str, time: ShopTime) -> (Date, Booking) {
-  day = coming_day(state, name, time)
-  (day, error.found(state.bookings.get(day)))
-}
 
 // Soonest first.
 pub fn upcoming(state: State, time: ShopTime) -> List<(Date, Booking)> {
@@ -50,15 +44,15 @@ pub fn book(
   edit state: State,
   tx: Tx,
   shop_zone: Zone,
-  name: Str,
+  day: Date,
   findings: Findings,
   title: Title,
   lesson: Lesson?,
-) -> (Date, Booking) {
+) -> Booking {
   if tx.role < instructor.role { fail error.forbidden() }
 
   time = ShopTime(shop_zone, tx.now)
-  day = coming_day(state, name, time)
+  if has_begun(state, day, time) { fail begun() }
   if day.day_number() - time.today.day_number() > max_days_ahead {
     fail error.new(422, "that day is over {max_days_ahead} days away", code: "too_far_ahead")
   }
@@ -81,14 +75,15 @@ pub fn book(
 
   state.bookings.put(day, booking)
   publishing.remake_puzzle(edit state, day)
-  (day, booking)
+  booking
 }
 
 // The day gets an invented part instead.
-pub fn withdraw(edit state: State, tx: Tx, shop_zone: Zone, name: Str) {
+pub fn withdraw(edit state: State, tx: Tx, shop_zone: Zone, day: Date) {
   if tx.role < instructor.role { fail error.forbidden() }
+  if has_begun(state, day, ShopTime(shop_zone, tx.now)) { fail begun() }
+  if not state.bookings.has(day) { fail error.not_found() }
 
-  (day, _) = waiting(state, name, ShopTime(shop_zone, tx.now))
   state.bookings.remove(day)
   publishing.remake_puzzle(edit state, day)
 }

@@ -1,4 +1,5 @@
 // The routes by which the instructor checks the shop's own parts, and puts them on the calendar.
+import error
 import format
 import json { Json }
 import settings
@@ -15,6 +16,7 @@ import ./schedule { ShopTime }
 import ./sequence { Score, Step }
 import ./solver
 import ./state { database }
+import ./unsaved
 
 pub fn add_routes(edit router: http.Router<Text>) {
   router.with(instructor.routes, group => {
@@ -60,31 +62,26 @@ fn booking_reply(day: Date, booking: Booking) -> BookingReply {
   }
 }
 
+fn shop_time() -> ShopTime { ShopTime(settings.Given<Zone>.get(), Clock.now()) }
+
 // The search comes before the change, which players' attempts would have to wait for.
 fn book(caller: Staff<Text>, request: Request, day: Str, sent: NewBooking) -> Response {
+  date = schedule.coming_day(database.state(), day, shop_time())
   findings = request.compute(() => solver.check(sent.part.value))
-  database.write(request, caller, (state, tx) => {
-    (date, booking) = schedule.book(
-      edit state,
-      tx,
-      settings.Given<Zone>.get(),
-      day,
-      findings,
-      sent.title,
-      sent.lesson,
-    )
+  unsaved.while_changing(date, () => database.write(request, caller, (state, tx) => {
+    shop_zone = settings.Given<Zone>.get()
+    booking = schedule.book(edit state, tx, shop_zone, date, findings, sent.title, sent.lesson)
     http.json_of(200, booking_reply(date, booking))
-  })
+  }))
 }
 
 fn withdraw(caller: Staff<Text>, request: Request, day: Str) -> Response {
-  database.write(request, caller, (state, tx) => {
-    schedule.withdraw(edit state, tx, settings.Given<Zone>.get(), day)
+  date = schedule.coming_day(database.state(), day, shop_time())
+  unsaved.while_changing(date, () => database.write(request, caller, (state, tx) => {
+    schedule.withdraw(edit state, tx, settings.Given<Zone>.get(), date)
     http.empty(204)
-  })
+  }))
 }
-
-fn shop_time() -> ShopTime { ShopTime(settings.Given<Zone>.get(), Clock.now()) }
 
 data ScheduleReply is Json { bookings: List<BookingReply> }
 
@@ -95,6 +92,7 @@ fn list(_: Staff<Text>, request: Request) -> ScheduleReply {
 }
 
 fn side_view(_: Staff<Text>, day: Str) -> Response {
-  (_, booking) = schedule.waiting(database.state(), day, shop_time())
+  state = database.state()
+  booking = error.found(state.bookings.get(schedule.coming_day(state, day, shop_time())))
   drawing_routes.svg(drawing.side_view(booking.part))
 }

@@ -1,5 +1,6 @@
 // The instructor's routes, on the real server. Each test begins on Monday 2027-03-01, just after
 // 09:00 UTC.
+import tasks
 import server/scenarios {
   Reply, TestClient, anonymous, checkpoint, day, kill, move_clock, run_command, start, wait,
 }
@@ -7,6 +8,7 @@ import ./clients { attempt, instructor_key, sign_up, the_instructor, todays_part
 import ./judge
 import ./main
 import ./samples { step }
+import ./sequence { Attempt }
 
 with scenarios
 
@@ -419,5 +421,46 @@ test "a day that was solved has still begun after its players leave" {
 
     move_clock(-2h)
     expect put_part("03-02", angle).status() == 409 and delete_part("03-02").status() == 409
+  })
+}
+
+// The routes that show a player today's part.
+type View = part | list | side_view | swings
+
+fn View.shown_to(self, player: TestClient) -> Text {
+  reply = match self {
+    :part => player.get("/parts/today")
+    :list => player.get("/parts?limit=1")
+    :side_view => player.get("/parts/today/side-view.svg")
+    :swings => player.post("/parts/today/swings.svg", json.encode(Attempt { steps: [step(1)] }))
+  }
+
+  expect reply.status() == 200
+  reply.body
+}
+
+test "a change that's still being saved at six doesn't show one part and then another" {
+  with_server(() => {
+    (ann, withdraws, view) = (sign_up("ann"), each(false, true), each(View.all))
+    expect put_part("03-02", tray).status() == 200
+    wait_until("03-02T05:59:59")
+    yesterdays = view.shown_to(ann)
+
+    scenarios.set_disk_fault(:slow(3s))
+    (status, at_six) = tasks.all(
+      () => (if withdraws { delete_part("03-02") } else { put_part("03-02", angle) }).status(),
+      () => {
+        // Until then nobody waits for it, which would tell them of the booking.
+        wait(500ms)
+        expect view.shown_to(ann.with_timeout(100ms)) == yesterdays
+        wait(1s)
+        view.shown_to(ann)
+      },
+    )
+
+    scenarios.set_disk_fault(:ok)
+    expect status == if withdraws { 204 } else { 200 }
+    wait(1m)
+    expect view.shown_to(ann) == at_six and at_six != yesterdays
   })
 }
