@@ -377,6 +377,12 @@ test "a player who leaves while sending a solution takes only their own entries"
 fn set_up_player(name: Str) -> Customer {
   (player, spare) = (sign_up(name), log_in(name))
   expect attempt(player, best_steps()).status() == 200
+  booking =
+    `{"flanges":[40,200,40],"bends":[90,90],"title":"Cable tray","lesson":"Mind the frame."}`
+  expect the_instructor().put("/schedule/2027-03-02", booking).status() == 200
+  expect the_instructor().delete("/schedule/2027-03-02").status() == 204
+  expect the_instructor().put("/schedule/2027-03-02", booking).status() == 200
+  expect the_instructor().post("/checks", json.encode(zed())).status() == 200
   Customer {
     people: [player],
     staff: [the_instructor()],

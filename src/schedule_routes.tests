@@ -4,6 +4,7 @@ import tasks
 import server/scenarios {
   Reply, TestClient, anonymous, checkpoint, day, kill, move_clock, run_command, start, wait,
 }
+import server/two_worlds
 import ./clients { attempt, instructor_key, sign_up, the_instructor, todays_part }
 import ./judge
 import ./main
@@ -462,5 +463,175 @@ test "a change that's still being saved at six doesn't show one part and then an
     expect status == if withdraws { 204 } else { 200 }
     wait(1m)
     expect view.shown_to(ann) == at_six and at_six != yesterdays
+  })
+}
+
+// Has a player try the day's part, and ask for all that there is about it.
+fn pry(edit worlds: two_worlds.Worlds, player: TestClient, date: Str) {
+  steps = [step(1), step(2, :top, :end)]
+  for name in ["today", "2027-{date}"] {
+    _ = attempt(player, steps, name)
+    _ = player.post("/parts/{name}/swings.svg", json.encode(Attempt { steps }))
+    worlds.also_get(["", "/side-view.svg", "/my-best", "/ranking"].map(it => "/parts/{name}{it}"))
+    worlds.also_get(["/schedule/{name}/side-view.svg"])
+    _ = player.delete("/schedule/{name}")
+  }
+
+  worlds.also_get(["/parts?limit=1", "/parts?limit=2"])
+}
+
+// Asking for everything takes up to an hour, so it has to begin earlier than that before six.
+test "nobody else can tell that a day is booked, until its morning" {
+  set_time_limit(5m)
+  (date, until) =
+    each(("03-02", "03-02T04:00:00"), ("03-04", "03-04T04:00:00"), ("05-30", "03-03T12:00:00"))
+  two_worlds.run(with_server, worlds => {
+    bo = sign_up("bo")
+    _ = worlds.secretly(
+      owner: the_instructor(),
+      outsiders: [bo, anonymous()],
+      () => put_part(date, tray, "Cable tray", advice),
+    )
+
+    wait_until(until)
+    pry(edit worlds, bo, date)
+  })
+}
+
+test "nobody else can tell what the lesson is, or that there is one, until the day is over" {
+  set_time_limit(5m)
+  two_worlds.run(with_server, worlds => {
+    bo = sign_up("bo")
+    _ = worlds.secretly_either(
+      owner: the_instructor(),
+      outsiders: [bo, anonymous()],
+      () => put_part("03-02", tray, "Cable tray", advice),
+      () => put_part("03-02", tray, "Cable tray"),
+    )
+
+    expect booked_days() == ["03-02 Cable tray"]
+    wait_until("03-03T04:00:00")
+    pry(edit worlds, bo, "03-02")
+  })
+}
+
+test "of days that are booked at once with one part, only one gets it" {
+  with_server(() => {
+    (ann, dates) = (sign_up("ann"), ["03-02", "03-03", "03-04"])
+    statuses = simulate(only: [], () => tasks.map_index(4, i => {
+      if i < 3 { put_part(dates[i], tray).status() } else { attempt(ann, [step(1)]).status() }
+    }))
+
+    expect statuses.sorted() == [200, 200, 409, 409]
+    expect booked_days() == ["{dates[statuses.find(200) else 0]} A part"]
+  })
+}
+
+test "whatever fails, an acknowledged change is kept, and tomorrow gets what's listed" {
+  with_server(() => {
+    expect put_part("03-02", tray, "Tray").status() == 200
+    (booked, withdrawn) =
+      simulate(() => tasks.all(() => put_part("03-03", hook, "Hook"), () => delete_part("03-02")))
+
+    listed = booked_days()
+    if booked.end is :status(200) { expect listed.has("03-03 Hook") }
+    if withdrawn.end is :status(204) { expect not listed.has("03-02 Tray") }
+    for (date, title) in [("03-02", "Tray"), ("03-03", "Hook")] {
+      wait_until("{date}T07:00:00")
+      shown = anonymous().get("/parts/2027-{date}").json_at("title")
+      expect shown == if listed.has("{date} {title}") { json.quote(title) } else { "null" }
+    }
+  })
+}
+
+// Days are counted from 03-01, and the last two are about 90 days on.
+type Offset = Int where 0 <= it <= 7
+type Sample = Int where 0 <= it <= 4
+type Event = books(Offset, Sample) | withdraws(Offset) | day_passes | is_off_for_three_days
+type Events = List<Event> where it.size <= 20
+
+// Each has a name for its piece of metal, which is empty if it can't be made.
+const sample_parts: List<(Text, Text)> = [
+  (tray, "tray"),
+  (angle, "angle"),
+  ("400,30 / -90", "angle"),
+  (hook, "hook"),
+  ("400,400 / 90", ""),
+]
+
+fn date_of(number: Int) -> Text {
+  date = time.Date.of(2027, 3, 1)?.plus_days(number) else panic("that's a date")
+  "{date.month.zero_pad(2)}-{date.day.zero_pad(2)}"
+}
+
+// A plain calendar, which has the sample that's booked for each day.
+data Calendar { today: Int = 0, booked: Map<Int, Sample> = Map(), missed: List<Int> = [] }
+
+fn Calendar.book(edit self, number: Int, sample: Sample) -> Int {
+  metal = sample_parts[sample].1
+  if number <= @today { return 409 }
+  if number > @today + 90 or metal == "" { return 422 }
+  if @booked.any((other, it) => other != number and sample_parts[it].1 == metal) { return 409 }
+  @booked[number] = sample
+  200
+}
+
+fn Calendar.withdraw(edit self, number: Int) -> Int {
+  if number <= @today { return 409 }
+  if @booked.swap_remove(number) is none { 404 } else { 204 }
+}
+
+fn Calendar.compare_with_server(self) {
+  coming = @booked.entry_list().filter(it => it.key > @today).sorted_by(it => it.key)
+  expect booked_days() == coming.map(it => "{date_of(it.key)} Part {it.value}")
+  for number in 0..=@today + 1 {
+    shown = anonymous().get("/parts/2027-{date_of(number)}")
+    sample = @booked.get(number)
+    if number > @today or (sample is none and @missed.has(number)) {
+      expect shown.status() == 404
+    } else if sample is some(it) {
+      expect json.decode<Part>(shown.body) == part_of(sample_parts[it].0)
+      expect shown.text_at("title") == "Part {it}"
+      expect shown.json_at("lesson")
+        == if number < @today { json.quote("Lesson {it}") } else { "null" }
+    } else {
+      expect shown.json_at("title") == "null" and shown.int_at("bends.size") >= 4
+    }
+  }
+}
+
+test "every route agrees with a plain calendar" (events: Events) {
+  set_time_limit(5m)
+  with_server(() => {
+    var calendar = Calendar {}
+    numbers = [0, 1, 2, 3, 4, 5, 90, 91]
+    for event in events {
+      match event {
+        :books(offset, sample) => {
+          (number, written) = (numbers[offset], sample_parts[sample].0)
+          reply = put_part(date_of(number), written, "Part {sample}", "Lesson {sample}")
+          expect reply.status() == calendar.book(number, sample)
+        }
+        :withdraws(offset) => {
+          expect delete_part(date_of(numbers[offset])).status()
+            == calendar.withdraw(numbers[offset])
+        }
+        :day_passes => {
+          wait(day)
+          calendar.today += 1
+        }
+        :is_off_for_three_days => {
+          // Tomorrow's part is ready already, so only the day after that is missed.
+          scenarios.power_loss()
+          wait(day * 3)
+          start([])
+          calendar.missed.push(calendar.today + 2)
+          calendar.today += 3
+          wait(5s)
+        }
+      }
+
+      calendar.compare_with_server()
+    }
   })
 }
