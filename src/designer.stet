@@ -29,6 +29,7 @@ pub fn design(edit rng: Rng, bend_count: BendCount) -> Design {
 }
 
 fn draw_part(edit rng: Rng, bend_count: BendCount) -> Part {
+  // allow(slow-guard): it adds up seven lengths at most.
   Part {
     flanges: List.filled_by(bend_count + 1, _ => usual_lengths[rng.below(usual_lengths.size)]),
     bends: List.filled_by<Angle>(bend_count, _ => {

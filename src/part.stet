@@ -31,8 +31,14 @@ pub fn Part.is_same_as(self, other: Part) -> Bool {
 
 // The middle line of the finished sheet. Its first flange runs along the x axis, top face up.
 pub fn Part.side_view(self) -> List<Point> {
+  claim never panics
+
   var points: List<Point> = [Point { x: 0, y: 0 }], half_degrees = 0
   for at, length in @flanges {
+    invariant points.size == at + 1 and half_degrees.abs() <= 270 * at
+    invariant max(points[at].x.abs(), points[at].y.abs()) <= @flanges[..at].sum() * microns_per_mm
+
+    prove @flanges[..at].sum() + length <= @flanges.sum()
     if at > 0 { half_degrees += 2 * @bends[at - 1] }
     points.push(points[at].toward(half_degrees, length * microns_per_mm))
   }

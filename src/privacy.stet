@@ -2,6 +2,7 @@
 // asks, changes a secret and asks again. Nothing calls them.
 import error
 import time { Date }
+import ./booking { Booking, Lesson }
 import ./days
 import ./designer { Design }
 import ./part_routes
@@ -36,13 +37,37 @@ pub fn waiting_part_is_hidden(
   proof_only(identical(before, after))
 }
 
-// Until a puzzle is closed, a part's reply is the same for any sequence that has the same score.
+// Nor does it matter whether a day is booked, be it prepared or not.
+pub fn booking_is_hidden(
+  edit state: State,
+  name: Str,
+  now: Moment,
+  day: Date,
+  booking: Booking,
+) -> ProofOnly<Bool> fails nothing {
+  claim result
+
+  if state.puzzles.get(day) is some(puzzle) and puzzle.opens <= now { return proof_only(true) }
+
+  before = outcome(() => days.find(state, name, now))
+  state.bookings.put(day, booking)
+  if state.puzzles.get(day) is some(waiting) {
+    state.puzzles.put(day, Puzzle.booked(booking, waiting.opens, waiting.closes))
+  }
+
+  after = outcome(() => days.find(state, name, now))
+  proof_only(identical(before, after))
+}
+
+// Until a puzzle is closed, a part's reply is the same for any sequence that has the same score,
+// and for any lesson.
 pub fn shops_sequence_is_hidden(
   edit state: State,
   name: Str,
   now: Moment,
   day: Date,
   other: List<Step>,
+  lesson: Lesson?,
 ) -> ProofOnly<Bool> fails nothing {
   claim result
 
@@ -52,8 +77,14 @@ pub fn shops_sequence_is_hidden(
   before = outcome(() => part_routes.named_part(state, name, now))
   state.puzzles.put(
     day,
-    Puzzle(Design { part: open.part, solution: other }, open.opens, open.closes),
+    if open.title is some(title) {
+      booking = Booking { part: open.part, solution: other, working_orders: 1, title, lesson }
+      Puzzle.booked(booking, open.opens, open.closes)
+    } else {
+      Puzzle(Design { part: open.part, solution: other }, open.opens, open.closes)
+    },
   )
+
   after = outcome(() => part_routes.named_part(state, name, now))
   proof_only(identical(before, after))
 }

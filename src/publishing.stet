@@ -7,6 +7,7 @@ import zone { LocalTime, Zone }
 import server/http
 import server/jobs
 import server/saved_state { Tx }
+import ./booking { Booking }
 import ./designer { BendCount }
 import ./judge
 import ./puzzle { Puzzle }
@@ -30,12 +31,35 @@ pub fn prepare(edit state: State, edit tx: Tx) {
   // A booked day gets its puzzle even if the server was off for all of it.
   past_bookings = state.bookings.all().before(today).keys()
   for day in past_bookings + [today, day_after(today)] {
+    invariant only_adds_puzzles(old state, state, tx.now)
+
     if state.puzzles.has(day) { continue }
 
     (opens, closes) = (morning(shop_zone, day), morning(shop_zone, day_after(day)))
     puzzle = puzzle_for(state, day, opens, closes)
     state.puzzles.insert(day, if tx.now >= closes { puzzle.closed() } else { puzzle })
   }
+}
+
+spec fn only_adds_puzzles(before: State, after: State, now: Moment) -> Bool {
+  identical(after, State { ..before, puzzles: after.puzzles }) and every day: Date {
+    identical(after.puzzles.row(day), before.puzzles.row(day))
+      or (before.puzzles.row(day) is none
+        and after.puzzles.row(day) is some(added)
+        and suits(added, before.bookings.row(day))
+        and (now >= added.closes or not added.is_closed))
+  }
+}
+
+// It can be made, and it's the booked part, or if there's none, an invention at its best score.
+spec fn suits(puzzle: Puzzle, booking: Booking?) -> Bool {
+  puzzle.has_checked_solution()
+    and if booking is some(booked) {
+      open = Puzzle.booked(booked, puzzle.opens, puzzle.closes)
+      puzzle == open or puzzle == open.closed()
+    } else {
+      puzzle.title is none and solver.is_unbeatable(puzzle.part, puzzle.par())
+    }
 }
 
 // Brings a waiting puzzle into line with its day's booking. A day that has none yet is left to
@@ -47,6 +71,9 @@ pub fn remake_puzzle(edit state: State, day: Date) {
 
 // The day's booked part, or else a new invention.
 fn puzzle_for(state: State, day: Date, opens: Moment, closes: Moment) -> Puzzle {
+  claim suits(result, state.bookings.row(day))
+  claim result.opens == opens and result.closes == closes and not result.is_closed
+
   if state.bookings.get(day) is some(booking) {
     if not booking.has_checked_solution() { panic("each booking was judged at the start") }
     return Puzzle.booked(booking, opens, closes)

@@ -49,6 +49,13 @@ pub fn book(
   title: Title,
   lesson: Lesson?,
 ) -> Booking {
+  claim if succeeds {
+    state.bookings.row(day) == some(result)
+      and result.part == findings.part
+      and result.title == title
+      and result.lesson == lesson
+  }
+
   if tx.role < instructor.role { fail error.forbidden() }
 
   time = ShopTime(shop_zone, tx.now)

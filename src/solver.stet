@@ -2,7 +2,7 @@
 //
 // To be quick, `propose` looks at only some of the angles that the judge does. So it may propose a
 // sequence that the judge fails, but if the judge passes it, no sequence has a better score.
-// `check` asks the judge about every step, which is exact, and some twenty times slower.
+// `check` asks the judge about every step, which is exact but slower.
 part proofs/solver
 
 import ./judge { inside_face, is_sound }
@@ -32,6 +32,11 @@ pub spec fn is_unbeatable(part: Part, par: Score) -> Bool {
   }
 }
 
+// No step of the sequence fails, though it may stop short of the finished part.
+spec fn is_clear(part: Part, steps: [Step]) -> Bool {
+  every at in 0..steps.size { is_sound(part, steps[..at], steps[at]) }
+}
+
 // `steps` is a best solution, or if there's none, a longest sequence that's clear. `working_orders`
 // is how many orders of the bends make the part, with some facings and punches.
 pub type Findings {
@@ -39,21 +44,65 @@ pub type Findings {
   pub readonly steps: List<Step>,
   pub readonly working_orders: Int,
 }
+  claim is_clear(@part, @steps)
+  claim every rival: List<Step> {
+    if is_clear(@part, rival) { rival.size <= @steps.size }
+  }
+  claim if @steps.size == @part.bends.size { is_unbeatable(@part, sequence.score(@steps)) }
 
 // Returns none if the part can't be made.
 pub fn Findings.par(self) -> Score? {
+  claim every rival: List<Step> {
+    if judge.verdict(@part, rival) returns :formed { result is not none }
+  }
+
+  claim if result is some(par) {
+    judge.verdict(@part, @steps) is :formed
+      and par == sequence.score(@steps)
+      and is_unbeatable(@part, par)
+  }
+
+  prove every rival: List<Step> {
+    if judge.verdict(@part, rival) returns :formed { is_clear(@part, rival) }
+  }
+
+  proof fits_the_part(@part, @steps)
   if @steps.size == @part.bends.size { sequence.score(@steps) } else { none }
 }
 
 pub fn check(part: Part) -> Findings {
+  claim result.part == part
+
   stages = search(part, :exact)
   finished = stages[stages.size - 1]
   best = finished.routes.min_by(it => it.score)
   steps = if best is some(route) { route.steps } else { longest_route(stages) }
+  prove is_clear(part, steps)
+  proof size_is_count(part, steps)
+  prove every rival: List<Step> {
+    if is_clear(part, rival) { rival.size <= steps.size }
+  } by {
+    start_is_matched(part, stages, rival, rival.size)
+    size_is_count(part, rival)
+    size_is_count(part, stages[bends_of(rival)].routes[0].steps)
+    count_is_at_most_all(part, bends_of(rival))
+  }
+
+  prove every rival: List<Step> {
+    if judge.verdict(part, rival) returns :formed { is_matched(finished.routes, rival) }
+  } by {
+    finish_is_matched(part, stages, rival)
+  }
+
   Findings { part, steps, working_orders: finished.orders }
 }
 
 fn longest_route(stages: [Stage]) -> List<Step> {
+  claim result.is_empty() or any stage in stages { stage.routes.first()?.steps == some(result) }
+  claim every stage in stages {
+    if stage.routes.first() is some(route) { route.steps.size <= result.size }
+  }
+
   var longest = List<Step>()
   for stage in stages {
     route = stage.routes.first() else continue
@@ -87,6 +136,7 @@ pub fn propose(part: Part) -> Proposal? {
 fn search(part: Part, care: Care) -> List<Stage> {
   claim is_in_order(part, result)
   claim every made in 0..result.size - 1 { is_explored(part, result, made) }
+  claim care is :quick or has_clear_routes(part, result)
 
   // A stage's index is the set of bends that are made.
   var stages = List.filled(1 << part.bends.size, Stage {})
@@ -95,6 +145,7 @@ fn search(part: Part, care: Care) -> List<Stage> {
   for made in 0..stages.size - 1 {
     invariant is_in_order(part, stages)
     invariant every done in 0..made { is_explored(part, stages, done) }
+    invariant care is :quick or has_clear_routes(part, stages)
 
     explore(part, edit stages, made, care)
   }
@@ -107,11 +158,16 @@ fn explore(part: Part, edit stages: List<Stage>, made: BendSet, care: Care) {
   proved require is_in_order(part, stages) and made < stages.size
   claim is_in_order(part, stages) and only_adds_after(old stages, stages, made)
   claim is_explored(part, stages, made)
+  claim if care is :exact and has_clear_routes(part, old stages) { has_clear_routes(part, stages) }
 
   stage = copy stages[made]
   earlier = (stage.routes.first() else return).steps
   for bend in 1..part.bends.size + 1 {
     invariant is_in_order(part, stages) and only_adds_after(old stages, stages, made)
+    invariant if care is :exact and has_clear_routes(part, old stages) {
+      has_clear_routes(part, stages)
+    }
+
     invariant every step: Step {
       if step.bend < bend and is_sound(part, earlier, step) { is_taken(stages, made, step) }
     }
@@ -121,6 +177,14 @@ fn explore(part: Part, edit stages: List<Stage>, made: BendSet, care: Care) {
 
     proof stays_in_the_part(part, made, bend)
     steps = likely_steps(part, earlier, bend, care)
+    prove every route in stage.routes {
+      every step in steps {
+        if care is :exact and is_clear(part, route.steps) { is_clear(part, route.steps + [step]) }
+      }
+    } by {
+      stays_clear(part, route.steps, earlier, step)
+    }
+
     if not steps.is_empty() { stages[next].orders += stage.orders }
     stages[next].routes.append(steps.map(step => best_route_through(stage.routes, step)))
   }
@@ -129,6 +193,7 @@ fn explore(part: Part, edit stages: List<Stage>, made: BendSet, care: Care) {
 fn likely_steps(part: Part, earlier: [Step], bend: BendNumber, care: Care) -> List<Step> {
   require bend <= part.bends.size
   claim every step in result { step.bend == bend }
+  claim care is :quick or every step in result { is_sound(part, earlier, step) }
   claim every step: Step {
     if step.bend == bend and is_sound(part, earlier, step) { result.has(step) }
   }

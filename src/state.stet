@@ -35,6 +35,7 @@ pub data EntryIndexes {
 
 pub EntryIndexes is store.Indexes<(Text, Date), Entry> {
   fn add_keys(edit self, key: (Text, Date), entry: Entry) {
+    claim @standing.has((key.1, entry.score(), entry.at))
     claim @flips.has((key.1, entry.score().flips))
     claim @counts.has((key.1, entry.score().flips, entry.score().tool_changes))
 
@@ -64,10 +65,18 @@ pub const database = saved_state.Database<State>.new()
 // Whether the day has a puzzle that has begun. Setting the clock back doesn't undo that for one
 // that's closed or has been solved.
 pub fn State.puzzle_has_begun(self, day: Date, now: Moment) -> Bool {
+  claim if @puzzles.row(day) is some(puzzle) {
+    if now >= puzzle.opens or puzzle.is_closed or @days_with_leavers.row(day) is not none { result }
+  }
+
+  claim every player: Text {
+    if @puzzles.row(day) is not none and @entries.row((player, day)) is not none { result }
+  }
+
   puzzle = @puzzles.get(day) else return false
   puzzle.is_published(now)
     or puzzle.is_closed
-    or @entries.all_by(it => it.standing).under(day).count() > 0
+    or not @entries.all_by(it => it.standing).under(day).keys().is_empty()
     or @days_with_leavers.has(day)
 }
 
@@ -85,7 +94,15 @@ pub fn State.remove_member(edit self, edit tx: Tx, _member_id: Str) {
   // A new table won't compile until it's listed here.
   State { puzzles: _, entries: _, bookings: _, days_with_leavers: _ } = self
   if tx.members.get(tx.user_id) is not none { panic("their account is gone by now") }
-  for (_, day) in @entries.all().under(tx.user_id).keys() { @days_with_leavers.put(day, ()) }
+  keys = @entries.all().under(tx.user_id).keys()
+  for at, key in keys {
+    invariant every done in keys[..at] { @days_with_leavers.row(done.1) is not none }
+    invariant every day: Date {
+      (old @days_with_leavers).row(day) is none or @days_with_leavers.row(day) is not none
+    }
+
+    @days_with_leavers.put(key.1, ())
+  }
 
   _ = @entries.remove_range(:under(tx.user_id))
 }

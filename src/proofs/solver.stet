@@ -115,3 +115,62 @@ proof fn is_full(set: BendSet, count: BendNumber) {
   require set < 1 << count, every bend in 1..count + 1 { sequence.has_bend(set, bend) }
   claim set == (1 << count) - 1
 }
+
+// Why an exact search finds only clear sequences, and a longest one.
+
+spec fn has_clear_routes(part: Part, stages: [Stage]) -> Bool {
+  every made in 0..stages.size {
+    every route in stages[made].routes { is_clear(part, route.steps) }
+  }
+}
+
+proof fn stays_clear(part: Part, start: List<Step>, alike: List<Step>, step: Step) {
+  require is_clear(part, start), bends_of(start) == bends_of(alike), is_sound(part, alike, step)
+  claim is_clear(part, start + [step])
+
+  judge.only_the_bends_matter(part, alike, start, step)
+  prove every at in 0..start.size { (start + [step])[..at] == start[..at] }
+}
+
+spec fn count_of(set: BendSet) -> Int {
+  set % 2
+    + set / 2 % 2
+    + set / 4 % 2
+    + set / 8 % 2
+    + set / 16 % 2
+    + set / 32 % 2
+    + set / 64 % 2
+    + set / 128
+}
+
+proof fn one_more_bend(set: BendSet, bend: BendNumber) {
+  require not sequence.has_bend(set, bend)
+  claim count_of(with_bend(set, bend)) == count_of(set) + 1
+}
+
+// A clear sequence makes no bend twice, so those that make the same bends are equally long.
+proof fn size_is_count(part: Part, steps: List<Step>) {
+  require is_clear(part, steps)
+  decreases steps.size
+  claim steps.size == count_of(bends_of(steps))
+
+  if steps.size > 0 {
+    (start, step) = (steps[..steps.size - 1], steps[steps.size - 1])
+    prove every at in 0..start.size { start[..at] == steps[..at] }
+    size_is_count(part, start)
+    one_more_bend(bends_of(start), step.bend)
+  }
+}
+
+proof fn count_is_at_most_all(part: Part, set: BendSet) {
+  require set < 1 << part.bends.size
+  claim count_of(set) <= part.bends.size
+  claim count_of((1 << part.bends.size) - 1) == part.bends.size
+}
+
+proof fn fits_the_part(part: Part, steps: List<Step>) {
+  require is_clear(part, steps)
+  claim steps.size <= part.bends.size
+
+  pigeonhole_in_range(steps, step => step.bend, 1, part.bends.size + 1)
+}
