@@ -62,10 +62,6 @@ pub fn Findings.par(self) -> Score? {
       and is_unbeatable(@part, par)
   }
 
-  prove every rival: List<Step> {
-    if judge.verdict(@part, rival) returns :formed { is_clear(@part, rival) }
-  }
-
   proof fits_the_part(@part, @steps)
   if @steps.size == @part.bends.size { sequence.score(@steps) } else { none }
 }
@@ -77,13 +73,11 @@ pub fn check(part: Part) -> Findings {
   finished = stages[stages.size - 1]
   best = finished.routes.min_by(it => it.score)
   steps = if best is some(route) { route.steps } else { longest_route(stages) }
-  prove is_clear(part, steps)
   proof size_is_count(part, steps)
   prove every rival: List<Step> {
     if is_clear(part, rival) { rival.size <= steps.size }
   } by {
     start_is_matched(part, stages, rival, rival.size)
-    size_is_count(part, rival)
     size_is_count(part, stages[bends_of(rival)].routes[0].steps)
     count_is_at_most_all(part, bends_of(rival))
   }

@@ -128,8 +128,8 @@ proof fn stays_clear(part: Part, start: List<Step>, alike: List<Step>, step: Ste
   require is_clear(part, start), bends_of(start) == bends_of(alike), is_sound(part, alike, step)
   claim is_clear(part, start + [step])
 
+  // This is why the search may judge a step after just one of a stage's routes.
   judge.only_the_bends_matter(part, alike, start, step)
-  prove every at in 0..start.size { (start + [step])[..at] == start[..at] }
 }
 
 spec fn count_of(set: BendSet) -> Int {
@@ -156,7 +156,6 @@ proof fn size_is_count(part: Part, steps: List<Step>) {
 
   if steps.size > 0 {
     (start, step) = (steps[..steps.size - 1], steps[steps.size - 1])
-    prove every at in 0..start.size { start[..at] == steps[..at] }
     size_is_count(part, start)
     one_more_bend(bends_of(start), step.bend)
   }
