@@ -1,5 +1,5 @@
 // Plays the built server over real sockets and files. It solves the day's part from the reports
-// alone, sends the largest requests, and sees what's left after a kill.
+// alone, books parts, sends the largest requests, and sees what's left after a kill.
 import exec
 import json { Json }
 import settings
@@ -16,7 +16,11 @@ data Attempt is Json { steps: List<Step> }
 data Report is Json { outcome: Text, rank: Int? }
 data Place is Json { rank: Int, player: Text }
 data Ranking is Json { places: List<Place> }
+data NewBooking is Json { flanges: List<Int>, bends: List<Int>, title: Text, lesson: Text }
+data Booking is Json { day: Text, title: Text, working_orders: Int, steps: List<Step> }
+data Schedule is Json { bookings: List<Booking> }
 
+const instructor_key = "brake-press-key-1"
 const largest_body = 65_536
 const player_count = 8
 
@@ -26,7 +30,10 @@ fn start(shop_zone: Setting) -> exec.Child {
   options = exec.Start {
     output: :pipe,
     error: :inherit,
-    settings: [exec.EnvVar { name: "SHOP_ZONE", value: shop_zone }],
+    settings: [
+      exec.EnvVar { name: "SHOP_ZONE", value: shop_zone },
+      exec.EnvVar { name: "INSTRUCTOR_KEY", value: instructor_key },
+    ],
     overrides: exec.any_environment(),
   }
 
@@ -82,6 +89,30 @@ fn solve(
   none
 }
 
+// Books every day that can be booked, each with one of the slowest parts to check: it has eight
+// bends, and nearly every step swings clear. Returns the schedule.
+fn fill_calendar(instructor: web.Client, today: Str) -> Schedule {
+  first = time.Date.parse(today) else panic("that's a date")
+  for ahead in 1..=90 {
+    sent = NewBooking {
+      flanges: [20 + ahead % 10, 20 + ahead / 10, 20, 20, 20, 20, 20, 20, 20],
+      bends: [45, -45, 45, -45, 45, -45, 45, -45],
+      title: "𝕋".repeat(80),
+      lesson: "𝕃".repeat(1_000),
+    }
+
+    (day, began) = (first.plus_days(ahead) else panic("that's a date"), Clock.monotonic())
+    _ = instructor.request("/schedule/{day}", web.Request {
+      method: "PUT",
+      body: :json(json.encode(sent)),
+    })
+
+    if Clock.monotonic() - began > 10s { panic("a part took over ten seconds to check") }
+  }
+
+  instructor.get_json<Schedule>("/schedule")
+}
+
 fn main() {
   url = settings.url("URL") else panic("URL isn't set")
 
@@ -104,7 +135,11 @@ fn main() {
     body: :json(longest),
   })
 
-  // The part and the ranking are really on the disk.
+  instructor = web.Client { site: web.site(url), auth: web.bearer_from_secret(instructor_key, url) }
+  schedule = fill_calendar(instructor, part.day)
+  if schedule.bookings.size != 90 { panic("a booking is missing") }
+
+  // The part, the ranking and the bookings are really on the disk.
   ranking = players[0].get_json<Ranking>("/parts/today/ranking?limit=200")
   if ranking.places.size != player_count { panic("a player is missing") }
   _ = exec.stop(server, :kill, 0s)
@@ -113,6 +148,8 @@ fn main() {
   if players[0].get_json<Ranking>("/parts/today/ranking") != ranking {
     panic("the ranking is lost")
   }
+
+  if instructor.get_json<Schedule>("/schedule") != schedule { panic("a booking is lost") }
 
   // On Windows, :term is a kill.
   stopped = exec.stop(server, :term, 10s)
