@@ -36,6 +36,8 @@
   other days. At most a quarter of the orders of those bends can work.
 - A day that has had a ranked solution has still begun after its players have left.
 - A booking isn't compared with an invented part that's still waiting, since a refusal would show it.
+- An empty `INSTRUCTOR_KEY` counts as not set, and spaces at its ends aren't part of it.
+- If a day's booking is still being saved at its morning, requests for parts wait until it has been.
 - A `:day` under /schedule that's neither `today` nor a date gets 404.
 - A title's and a lesson's characters are Unicode code points. Both are kept just as they're sent.
 - Ranks skip after a tie, as in 1, 1, 3. Within a tie, the earlier solution is listed first.
