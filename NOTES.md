@@ -1,9 +1,10 @@
 # Notes
 
 ## Open questions
-- **Has a day begun if it opened, nobody solved it, and the clock was then set back?** The ticket
-  names only days that are closed or have a ranked solution, and trusts the clock. So here such a day
-  is waiting again, and the instructor can replace a part that players may have seen.
+- **Should a ranking show `steps` while it's still open?** The ticket gives each place its steps and
+  doesn't say from when, but rule 6 hides them until the ranking closes, or anyone could copy the
+  leader's and share first place. The ticket doesn't name that rule, and its cases are all on closed
+  days. So the rule is kept, and `steps` is null until the day is closed.
 
 ## Rules that must always hold
 1. I'm never given a part that can't be made: the service has checked a sequence for each one.
@@ -22,9 +23,13 @@
    that does, and nobody can beat its par.
 9. Only the instructor can change a booking, or tell before its morning that a day is booked.
 10. The instructor's key isn't a player's token, and is never saved or logged.
+11. Steps that are shown beside my name are ones that I sent. They make that day's part, with exactly
+    the score that's shown beside them, and showing them changes nobody's rank or score.
 
 ## Other rules
-- The clock is trusted, so a jump ahead closes for good each day that it passes, booked ones too.
+- The clock is trusted, so a jump ahead closes for good each day that it passes, booked ones too. If
+  it's set back to before the morning of a day that's neither closed nor solved, that day is waiting
+  again.
 - The sheet is 2 mm thick, with no bend radius, stretch or springback. It rests on the die's
   shoulders, and both sides rise by half of the bend's angle.
 - Touching isn't a hit: it takes an overlap of more than 0.05 mm. The sheet's edges count as rounded,
@@ -45,9 +50,10 @@
 - An `idempotency-key` header is ignored. A solution that's sent again is judged again, and then
   isn't a new best.
 - If the server is off for several days, it doesn't invent parts for the days that it missed.
-- Anyone may join. Players' names and scores are public, and their steps never are.
-- Deleting an account removes its entries from every ranking, closed ones too, and those below move
-  up.
+- Anyone may join. Players' names and scores are public, and so are their ranked steps once the day
+  is closed. Those come out with the shop's solution, when the close has been saved.
+- Deleting an account removes its entries and their steps from every ranking, closed ones too, and
+  those below move up.
 - A day's hours are fixed a day ahead, whether it's booked or not, so a change of `SHOP_ZONE` takes up
   to two days to have its effect. When it does, there are some hours with no open part, or with two.
   `today` is then the one with the later date, even before the other's `closes`.
