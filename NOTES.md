@@ -53,7 +53,7 @@
 - Anyone may join. Players' names and scores are public, and so are their ranked steps once the day
   is closed. Those come out with the shop's solution, when the close has been saved.
 - Deleting an account removes its entries and their steps from every ranking, closed ones too, and
-  those below move up.
+  those below move up a moment later.
 - A day's hours are fixed a day ahead, whether it's booked or not, so a change of `SHOP_ZONE` takes up
   to two days to have its effect. When it does, there are some hours with no open part, or with two.
   `today` is then the one with the later date, even before the other's `closes`.

@@ -48,7 +48,9 @@ fn show_best(caller: SignedIn<Text>, day: Str) -> EntryReply {
   EntryReply { day: found.day, rank, score: entry.score(), steps: entry.steps, at: entry.at }
 }
 
-data PlaceReply is Json { rank: Int, player: Text, score: Score }
+data PlaceReply { rank: Int, player: Text, score: Score, steps: List<Step>? }
+PlaceReply is Json { writes_null = true }
+
 data RankingReply { day: Date, is_open: Bool, players: Int, places: List<PlaceReply>, next: Text? }
 RankingReply is Json { writes_null = true }
 
@@ -64,6 +66,7 @@ fn show_ranking(_: Anyone, request: Request, day: Str, wanted: Page) -> RankingR
         rank: place.rank,
         player: (try members.get(place.player_id)).name,
         score: place.score,
+        steps: place.steps,
       }
     })
 

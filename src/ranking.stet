@@ -94,8 +94,8 @@ pub fn player_count(state: State, day: Date) -> Int {
   state.entries.all_by(it => it.standing).under(day).count()
 }
 
-// It has no steps, since anyone may see it.
-pub data Place { rank: Int, player_id: Text, score: Score }
+// Anyone may see a place, so it has no steps while they could be copied into the ranking.
+pub data Place { rank: Int, player_id: Text, score: Score, steps: List<Step>? }
 
 pub fn places(state: State, day: Date, wanted: Page) -> store.Page<Place> {
   // A rank doesn't depend on the player, the time or the page.
@@ -106,20 +106,23 @@ pub fn places(state: State, day: Date, wanted: Page) -> store.Page<Place> {
     }
   }
 
+  // This goes by the saved close and not by the clock, which could be set back.
+  shows_steps = state.puzzles.get(day) is some(puzzle) and puzzle.is_closed
   entries = state.entries.all_by(it => it.standing).under(day)
-  page =
-    entries.page(wanted.from, wanted.limit, ((player_id, _), entry) => (player_id, entry.score()))
+  page = entries.page(wanted.from, wanted.limit, ((player_id, _), entry) => {
+    (player_id, entry.score(), if shows_steps { some(entry.steps) } else { none })
+  })
 
   // Ties are listed together, so a page needs only a few ranks counted.
   var items = List<Place>()
-  for (player_id, score) in page.items {
+  for (player_id, score, steps) in page.items {
     place_rank = if items.last() is some(above) and above.score == score {
       above.rank
     } else {
       rank(state, day, score)
     }
 
-    items.push(Place { rank: place_rank, player_id, score })
+    items.push(Place { rank: place_rank, player_id, score, steps })
   }
 
   store.Page { items, next: page.next }

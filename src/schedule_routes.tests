@@ -5,7 +5,7 @@ import server/scenarios {
   Reply, TestClient, anonymous, checkpoint, day, kill, move_clock, run_command, start, wait,
 }
 import server/two_worlds
-import ./clients { attempt, instructor_key, sign_up, the_instructor, todays_part }
+import ./clients { attempt, instructor_key, sign_up, the_instructor, todays_part, wait_until }
 import ./judge
 import ./main
 import ./samples { step }
@@ -50,12 +50,6 @@ fn booked_days() -> List<Text> {
   List.filled_by(listed.int_at("bookings.size"), i => {
     "{listed.text_at("bookings.{i}.day").trim_prefix("2027-")} {listed.text_at("bookings.{i}.title")}"
   })
-}
-
-// Waits until a time in 2027, such as "03-02T06:00:00", in UTC.
-fn wait_until(time_of_year: Str) {
-  until = time.parse("2027-{time_of_year}Z") else panic("that's a time")
-  wait(until - Clock.now() + 1ms)  // `wait` drops any fraction of a millisecond.
 }
 
 fn steps_in(reply: Reply) -> List<Step> { json.decode<List<Step>>(reply.json_at("steps")) }
