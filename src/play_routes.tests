@@ -1,6 +1,7 @@
 // The steps that a ranking shows, on the real server. Each test begins on Monday 2027-03-01, just
 // after 09:00 UTC.
-import server/scenarios { Reply, TestClient, anonymous, day, kill, start, wait }
+import tasks
+import server/scenarios { Reply, TestClient, anonymous, day, kill, move_clock, start, wait }
 import ./clients { instructor_key, sign_up, the_instructor, todays_part, wait_until }
 import ./main
 import ./samples { step }
@@ -145,5 +146,57 @@ test "an open ranking shows nobody any steps, and closing it adds only those" {
 
     wait_until("03-03T06:00:01")
     expect places_in(tray_ranking()) == places_with_steps()
+  })
+}
+
+test "steps that are out can't be copied into the ranking by setting the clock back" {
+  with_server(() => {
+    dan = play_tray().dan
+    wait_until("03-03T06:00:01")
+    expect places_in(tray_ranking()) == places_with_steps()
+
+    move_clock(-1h)
+    expect clients.attempt(dan, way_b, "2027-03-02").json_at("is_new_best") == "false"
+    expect places_in(tray_ranking()) == places_with_steps()
+  })
+}
+
+test "steps stay hidden past six until the close is saved, since the day could still reopen" {
+  with_server(() => {
+    _ = play_tray()
+    wait_until("03-03T05:59:59")
+    scenarios.set_disk_fault(:full)
+    wait(1m)
+    unsaved = tray_ranking()
+    expect unsaved.json_at("is_open") == "false" and places_in(unsaved) == places_without_steps()
+
+    scenarios.set_disk_fault(:ok)
+    wait(1h)
+    expect places_in(tray_ranking()) == places_with_steps()
+  })
+}
+
+test "a solution that's still being saved at six is in the first ranking that has steps" {
+  with_server(() => {
+    players = play_tray()
+    wait_until("03-03T05:59:59")
+    scenarios.set_disk_fault(:slow(3s))
+    (in_time, first_seen) = simulate(
+      only: [],
+      () => tasks.all(
+        () => clients.attempt(players.cat, way_a, "2027-03-02"),
+        () => {
+          expect scenarios.becomes_true(1m, () => tray_ranking().contains("punch"))
+          seen = places_in(tray_ranking())
+          expect clients.attempt(players.dan, way_b, "2027-03-02").json_at("rank") == "null"
+          seen
+        },
+      ),
+    )
+
+    scenarios.set_disk_fault(:ok)
+    expect in_time.json_at("is_new_best") == "true"
+    expect first_seen == places_with_steps()[..2] + [place(1, "cat", 0, way_a)]
+    expect places_in(tray_ranking()) == first_seen
   })
 }

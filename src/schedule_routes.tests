@@ -296,6 +296,18 @@ test "a day that's solved or closed has begun, even if the clock is set back" {
   })
 }
 
+test "a day that's neither solved nor closed is waiting again if the clock is set back" {
+  with_server(() => {
+    expect put_part("03-02", tray, "Cable tray").status() == 200
+    wait_until("03-02T07:00:00")
+    expect todays_part() == part_of(tray)
+
+    move_clock(-2h)
+    expect anonymous().get("/parts/2027-03-02").status() == 404
+    expect booked_days() == ["03-02 Cable tray"] and put_part("03-02", angle).status() == 200
+  })
+}
+
 test "a booked day has the hours that an invented one would, when SHOP_ZONE changes" {
   with_server(() => {
     expect put_part("03-05", hook).status() == 200
