@@ -179,7 +179,7 @@ test "an attempt needs a player, a published part and well-formed steps" with sc
   })
 }
 
-test "a player's best solution is kept, and only they see it" with scenarios {
+test "a player's best solution is kept, and my-best shows it only to them" with scenarios {
   with_server(() => {
     (ann, bo, graded) = (sign_up("ann"), sign_up("bo"), graded_solutions())
     expect attempt(ann, graded[0][..3]).json_at("is_new_best") == "false"
@@ -280,13 +280,14 @@ fn expected_rank(bests: [(Apprentice, Grade)], who: Apprentice) -> Int? {
   1 + bests.count(it => it.1 < grade)
 }
 
-// Each place, as its rank, player and score, from every page of today's ranking.
-fn whole_ranking(limit: PageLimit) -> List<Text> {
+// Each place, as its rank, player, score and steps, from every page of a day's ranking.
+fn whole_ranking(date: Str, limit: PageLimit) -> List<Text> {
   var shown = List<Text>(), from = ""
   loop {
-    page = anonymous().get("/parts/today/ranking?limit={limit}&from={from}")
+    page = anonymous().get("/parts/{date}/ranking?limit={limit}&from={from}")
     for i, (rank, player) in places(page) {
-      shown.push("{rank} {player} {page.json_at("places.{i}.score")}")
+      (score, steps) = (page.json_at("places.{i}.score"), page.json_at("places.{i}.steps"))
+      shown.push("{rank} {player} {score} {steps}")
     }
 
     if page.json_at("next") == "null" {
@@ -332,15 +333,21 @@ test "every route agrees with a plain list of who sent what" (events: Events, li
       wait(1s)
     }
 
-    var expected = List<Text>()
+    var while_open = List<Text>(), once_closed = List<Text>()
     for (who, grade) in bests.sorted_by(it => it.1) {
       rank = expected_rank(bests, who) else panic("they're in the list")
-      expected.push("{rank} {who.name} {json.encode(sequence.score(graded[grade]))}")
+      place = "{rank} {who.name} {json.encode(sequence.score(graded[grade]))}"
+      while_open.push("{place} null")
+      once_closed.push("{place} {json.encode(graded[grade])}")
       best = players[Int(who)].get("/parts/today/my-best")
       expect best.int_at("rank") == rank and best.json_at("steps") == json.encode(graded[grade])
     }
 
-    expect whole_ranking(limit) == expected
+    expect whole_ranking("today", limit) == while_open
+
+    date = anonymous().get("/parts/today").text_at("day")
+    wait(day)
+    expect whole_ranking(date, limit) == once_closed
   })
 }
 
@@ -409,7 +416,7 @@ test "no sequence of requests breaks a rule" (seed: request_search.Seed) with sc
   request_search.run(with_server, seed, set_up_player)
 }
 
-test "nobody else can tell which of two equally good solutions Ann sent" with scenarios {
+test "nobody else can tell which of two equally good solutions Ann sent today" with scenarios {
   set_time_limit(5m)
   two_worlds.run(with_server, worlds => {
     (ann, bo, solutions) = (sign_up("ann"), sign_up("bo"), some_solutions())

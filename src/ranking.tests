@@ -32,7 +32,8 @@ fn date(is_second_day: Bool) -> Date {
   Date.of(2027, 3, if is_second_day { 2 } else { 1 }) else panic("that's a date")
 }
 
-test "ranks agree with comparing every player's tries" (tries: List<Try>) {
+// Two open days, once the tries have been sent in order.
+fn state_after(tries: [Try]) -> State {
   var state = State {}
   design = Design { part: shallow_part(), solution: [step(1), step(2), step(3)] }
   for day in [date(false), date(true)] {
@@ -49,6 +50,11 @@ test "ranks agree with comparing every player's tries" (tries: List<Try>) {
     )
   }
 
+  state
+}
+
+test "ranks agree with comparing every player's tries" (tries: List<Try>) {
+  state = state_after(tries)
   for is_second_day in [false, true] {
     counted = tries.filter(it => it.is_second_day == is_second_day and not it.stops_early)
     bests = Player.all.filter_map(player => {
@@ -64,4 +70,44 @@ test "ranks agree with comparing every player's tries" (tries: List<Try>) {
       == expected.sorted()
     expect player_count(state, date(is_second_day)) == bests.size
   }
+}
+
+fn close(edit state: State, day: Date) {
+  expect state.puzzles.update(day, puzzle => puzzle = puzzle.closed())
+}
+
+test "closing a day adds each player's earliest best try to their place" (tries: List<Try>) {
+  var state = state_after(tries)
+  is_second_day = each(false, true)
+  (day, other_day) = (date(is_second_day), date(not is_second_day))
+  open = places(state, day, Page {}).items
+  expect open.all(it => it.steps is none)
+
+  close(edit state, day)
+  expected = open.map(place => {
+    own = tries.filter(it => {
+      it.player.name == place.player_id and it.is_second_day == is_second_day and not it.stops_early
+    })
+
+    Place { ..place, steps: own.sorted_by(it => it.cost())[0].steps() }
+  })
+
+  expect places(state, day, Page {}).items == expected
+  expect places(state, other_day, Page {}).items.all(it => it.steps is none)
+}
+
+// The store ends a page early if its items take too much memory.
+test "the largest page is still full when every place has eight steps" {
+  (day, steps) = (date(false), List.filled_by(8, i => step(i + 1)))
+  part = Part { flanges: List.filled(9, 20), bends: List.filled(8, 1) }
+  puzzle = Puzzle(Design { part, solution: steps }, day.start_of_day(), day.start_of_day() + 24h)
+  var state = State {}
+  state.puzzles.insert(day, puzzle.closed())
+  for number in 0..201 {
+    state.entries.insert(("player {number}", day), Entry { steps, at: puzzle.opens })
+  }
+
+  page = places(state, day, Page { limit: 200 })
+  expect page.items.size == 200 and page.items.all(it => it.steps == steps)
+  expect page.next is some(from) and places(state, day, Page { from }).items.size == 1
 }
