@@ -97,6 +97,18 @@ pub fn player_count(state: State, day: Date) -> Int {
 // Anyone may see a place, so it has no steps while they could be copied into the ranking.
 pub data Place { rank: Int, player_id: Text, score: Score, steps: List<Step>? }
 
+// The score is that of the player's entry for the day. So are the steps once the day is closed, and
+// until then there are none.
+spec fn is_own(state: State, day: Date, place: Place) -> Bool {
+  state.entries.row((place.player_id, day)) is some(entry)
+    and place.score == entry.score()
+    and if state.puzzles.row(day) is some(puzzle) and puzzle.is_closed {
+      place.steps == some(entry.steps)
+    } else {
+      place.steps is none
+    }
+}
+
 pub fn places(state: State, day: Date, wanted: Page) -> store.Page<Place> {
   // A rank doesn't depend on the player, the time or the page.
   claim every place in result.items { place.rank == rank(state, day, place.score) }
@@ -106,22 +118,35 @@ pub fn places(state: State, day: Date, wanted: Page) -> store.Page<Place> {
     }
   }
 
+  claim every place in result.items { is_own(state, day, place) }
+
+  // Whatever the clock says, steps that are out can't be copied into the ranking.
+  claim every place in result.items {
+    every now: Moment {
+      place.steps is none or (state.puzzles.row(day) is some(puzzle) and not puzzle.is_open(now))
+    }
+  }
+
   // This goes by the saved close and not by the clock, which could be set back.
   shows_steps = state.puzzles.get(day) is some(puzzle) and puzzle.is_closed
   entries = state.entries.all_by(it => it.standing).under(day)
-  page = entries.page(wanted.from, wanted.limit, ((player_id, _), entry) => {
-    (player_id, entry.score(), if shows_steps { some(entry.steps) } else { none })
-  })
+  page = entries.page(wanted.from, wanted.limit, (key, entry) => (key, entry))
+  prove every item in page.items { state.entries.row(item.0) == some(item.1) }
 
   // Ties are listed together, so a page needs only a few ranks counted.
   var items = List<Place>()
-  for (player_id, score, steps) in page.items {
+  for ((player_id, entry_day), entry) in page.items {
+    invariant every place in items { is_own(state, day, place) }
+
+    if entry_day != day { panic("the index has each entry under its own day") }
+    score = entry.score()
     place_rank = if items.last() is some(above) and above.score == score {
       above.rank
     } else {
       rank(state, day, score)
     }
 
+    steps = if shows_steps { some(entry.steps) } else { none }
     items.push(Place { rank: place_rank, player_id, score, steps })
   }
 
