@@ -58,11 +58,14 @@ best solution of the day is the one that's ranked.
 | `POST /parts/:day/attempts` | yes | Judges 1 to 8 steps, and ranks a solution if the day is open |
 | `POST /parts/:day/swings.svg` | yes | Draws the same steps in the press, and ranks nothing |
 | `GET /parts/:day/my-best` | yes | Shows your best solution and its rank |
-| `GET /parts/:day/ranking` | | Lists players, ranks and scores |
+| `GET /parts/:day/ranking` | | Lists players, ranks and scores, with each one's `steps` once its day is over |
 | `GET /healthz` | | Says whether the server is ready |
 
 `:day` is `today` or a date such as 2027-03-01. A list takes `limit`, up to 200, and `from`, which
 is the `next` of the page before.
+
+A place's `steps` is the solution that earned it, which you can send as it is to `swings.svg`, or as
+a practice attempt. It's null while the ranking is open, so that nobody can copy it in.
 
 ## Booking the shop's own parts
 Check a part, and make it a coming day's puzzle:
@@ -106,15 +109,17 @@ The proofs assume that the store works as documented, and that the calls return.
 | Bookings | Only a caller with the instructor's role changes a booking or replaces a waiting part. A day's puzzle is its booking if it has one, and otherwise has no title. | That only the key gives that role, which bookings are refused and why, and what's listed. The last two are compared with a plain calendar, over drawn bookings, withdrawals and days with the server off. |
 | Par | `par` is the score of the shop's sequence, and no sequence that's judged `formed` beats it. | It holds for the tools of the build that saved the part. |
 | Entries | Only a sequence that's judged `formed` enters a ranking, and only while its day is open. A player who sends one in time is left with one at least as good. Only a better one of theirs replaces it, and it's deleted only once their account is. | That deleting an account does remove its entries, and that entries survive crashes and power failures. |
-| Ranks | Flips and tool changes are counted as described above. A rank is one more than the number of players who did better that day, so equal counts share a rank and a better score ranks ahead. | Which players a page lists, with which scores and in what order, and that each route sends the right player's rank. Those are compared with a plain list, over drawn tries, leavers and power failures. |
+| Ranks | Flips and tool changes are counted as described above. A rank is one more than the number of players who did better that day, so equal counts share a rank and a better score ranks ahead. | Which players a page lists and in what order, and that each route sends the right player's rank. Those are compared with a plain list, over drawn tries, leavers and power failures. |
+| Players' steps | A place that's listed has the score of its player's entry for that day. It has that entry's steps if the day is closed, and otherwise none, so steps come out only when the ranking can take no more entries, whatever the clock says. | That an entry has the steps that were sent, that the reply puts each place beside the right name, and that no other route shows them to anyone else. |
 | Tomorrow's part | Looking up a day gives the same puzzle, or the same refusal, whatever part is waiting for its morning, and whether or not that's booked. A part is found by its date from that morning on, and is neither found nor listed before. | That every route goes through that lookup, and the list's `next`. The morning is the one that's saved with the part, by the server's clock. All the routes are tested to reply alike with two different parts waiting, and with a day booked or not. |
 | The shop's sequence, and the lesson | Players are given them only once the puzzle can never take another entry. Until then, `GET /parts/:day` shows the same for any sequence with that score, and for any lesson. | The other routes, which are tested in the same way. Nothing checks how long a reply takes. |
 
-**Only tested:** that bookings survive crashes, that the key is never saved or logged, that nobody
-sees another player's steps, that asking again and again stores nothing more, what the JSON and the
-drawings say, and that each drawing shows the whole sheet.
+**Only tested:** that bookings survive crashes, that the key is never saved or logged, that asking
+again and again stores nothing more, what the JSON and the drawings say, and that each drawing shows
+the whole sheet.
 
 **Checked as it runs:** every change is checked against the rules about what's saved, except those
 about `par`. Each start judges every saved solution and booking again, and searches today's and
 tomorrow's parts for a better par, in case the tools have changed. That search judges only its first
-candidate, so it can miss one. Players' entries aren't judged again.
+candidate, so it can miss one. Players' entries aren't judged again. Each entry on a ranking's page
+is checked to be that day's.
