@@ -99,27 +99,36 @@ them too, or else 404 if the day has no booking.
 | 409 | `same_part` | The part is published or is booked for another day, which the `message` names. It may be read from its other end, or turned over |
 
 ## What's proved, and what's only tested
-The proofs assume that the store works as documented, and that the calls return.
+The proofs cover the code that judges, searches, ranks and saves. They assume that the store works as
+documented, and that the code runs to its end. These gaps apply to every rule below:
 
-| Rule | Proved | Where the proof stops, and tests go on |
+- **Finding a collision is only tested:** where the sheet and the tools lie, and whether two shapes
+  overlap. That's compared with a separate model at every degree, on over 1,000 random parts, to
+  within 0.015 mm. Below, a sequence "makes the part" if the service judges it `formed`.
+- **The routes are only tested:** that each hands the proved code the right day, player and steps,
+  and replies with its answer. So is which part `today` means.
+- **Surviving a crash or a power failure is only tested.**
+
+| Rule | Proved | Only tested |
 |-|-|-|
-| Judging | A sequence is `formed` exactly when it makes every bend once, with the right face up, and no collision is found at any whole degree. A failure names the first step at fault and a true reason. A collision has its first angle, and lists exactly the flanges, tools and pairs of flanges that are found to overlap there. | Where the sheet and the tools lie, and whether two shapes overlap. Those are compared with a separate model at every degree, on over 1,000 drawn parts, to within 0.015 mm. |
-| Checking | A part is found impossible only if no sequence is judged `formed`. Otherwise its `steps` are, and no such sequence beats their score, which is its `par`. No step in `steps` fails, and no clear sequence is longer. | `working_orders`, which is compared with trying every sequence on 150 parts of up to four bends, and the reply's JSON. The slowest parts that were found take about 0.2 s. |
-| Parts | No part is saved or booked without a sequence that's judged `formed`. For a booking, that's judged again when it becomes its day's puzzle. A day never loses its puzzle, changes its hours or closes early. Its part, title and lesson never change while its saved morning is past, or once it's closed or has been solved. | That a part appears each morning at six, that an invented one's order matters, and that players wait for a change that's still being saved at six. |
-| Bookings | Only a caller with the instructor's role changes a booking or replaces a waiting part. A day's puzzle is its booking if it has one, and otherwise has no title. | That only the key gives that role, which bookings are refused and why, and what's listed. The last two are compared with a plain calendar, over drawn bookings, withdrawals and days with the server off. |
-| Par | `par` is the score of the shop's sequence, and no sequence that's judged `formed` beats it. | It holds for the tools of the build that saved the part. |
-| Entries | Only a sequence that's judged `formed` enters a ranking, and only while its day is open. A player who sends one in time is left with one at least as good. Only a better one of theirs replaces it, and it's deleted only once their account is. | That deleting an account does remove its entries, and that entries survive crashes and power failures. |
-| Ranks | Flips and tool changes are counted as described above. A rank is one more than the number of players who did better that day, so equal counts share a rank and a better score ranks ahead. | Which players a page lists and in what order, and that each route sends the right player's rank. Those are compared with a plain list, over drawn tries, leavers and power failures. |
-| Players' steps | A place that's listed has the score of its player's entry for that day. It has that entry's steps if the day is closed, and otherwise none, so steps come out only when the ranking can take no more entries, whatever the clock says. | That an entry has the steps that were sent, that the reply puts each place beside the right name, and that no other route shows them to anyone else. |
-| Tomorrow's part | Looking up a day gives the same puzzle, or the same refusal, whatever part is waiting for its morning, and whether or not that's booked. A part is found by its date from that morning on, and is neither found nor listed before. | That every route goes through that lookup, and the list's `next`. The morning is the one that's saved with the part, by the server's clock. All the routes are tested to reply alike with two different parts waiting, and with a day booked or not. |
-| The shop's sequence, and the lesson | Players are given them only once the puzzle can never take another entry. Until then, `GET /parts/:day` shows the same for any sequence with that score, and for any lesson. | The other routes, which are tested in the same way. Nothing checks how long a reply takes. |
+| Judging | A sequence is `formed` exactly when it makes every bend once, with the right face up, and no collision is found at any whole degree. A failure names the first step at fault and a true reason. A collision has its first angle, and lists all the hits that are found there, and no others. | What the drawings say, and that each shows the whole sheet. Labels can overlap, which nothing tests. |
+| Checking | A part is called impossible only if no sequence makes it. Then `steps` goes as far as any sequence can without failing. Otherwise `steps` makes the part, at par. | `working_orders`, which is compared with trying every sequence on 150 parts of up to four bends. The slowest parts that were found take about 0.25 s. |
+| Parts | No part is saved or booked without a sequence that makes it. A day never loses its puzzle, changes its hours or closes early. Its part, title and lesson can't change while the clock is past its morning, or ever again once it's closed or solved. | That a part appears each morning at six, and closes the next. That an invented one's order matters. That players wait for a booking that's still being saved at six. |
+| Bookings | Only the instructor changes a booking, or replaces a part that's waiting for its morning. A booked day's puzzle has the booking's part and title, and any other day's has no title. | That only the key makes a caller the instructor. That the puzzle has the booking's lesson. Which bookings are refused and why, including `same_part`, and which are listed. |
+| Par | `par` is the score of the shop's sequence, and no sequence that makes the part beats it, with the tools of the build that saved or booked the part. | |
+| Entries | Only a sequence that makes the part enters a ranking, and only while its day is open. A player whose solution is judged in time is left with one at least as good, unless saving it fails. Only a better one of theirs replaces it, and it's deleted only once their account is. | That the entry has the very steps that were sent, and `is_new_best`. That deleting an account does remove its entries. |
+| Ranks | Flips and tool changes are counted as described above. A rank is one more than the number of players who did better that day, so equal counts share a rank and a better score ranks ahead. | Which players a page lists, their order, and the count of `players`. |
+| Players' steps | A place in a ranking has the score of its player's entry for that day. It has that entry's steps once the day is closed, and none before. So steps come out only when the ranking can take no more entries, whatever the clock says. | That each place is shown beside the right name, and that no other route shows a player's steps to anyone else. |
+| Tomorrow's part | Before its morning, by the server's clock, a part is neither found nor listed. Looking up a day gives no hint of which part is waiting, or of whether it's booked. From its morning on, a part is found by its date. | That nothing else gives a hint, such as the list's `next`. The routes are tested to reply alike with two different parts waiting, and with a day booked or not. |
+| The shop's sequence, and the lesson | `GET /parts` and `GET /parts/:day` show them only once the ranking can take no more entries. Until then, those tell nothing about them but `par`. | That no other route shows them to a player. |
 
-**Only tested:** that bookings survive crashes, that the key is never saved or logged, that asking
-again and again stores nothing more, what the JSON and the drawings say, and that each drawing shows
-the whole sheet.
+It's also only tested that the key is never saved or logged, and that asking again and again stores
+nothing more. Nothing checks whether the time that a reply takes gives a secret away.
 
-**Checked as it runs:** every change is checked against the rules about what's saved, except those
-about `par`. Each start judges every saved solution and booking again, and searches today's and
-tomorrow's parts for a better par, in case the tools have changed. That search judges only its first
-candidate, so it can miss one. Players' entries aren't judged again. Each entry on a ranking's page
-is checked to be that day's.
+**Checked as it runs**
+- Every change is checked against the rules about what's saved, except the rule about `par`.
+- A booking's sequence is judged again when it becomes its day's puzzle.
+- Each entry on a ranking's page is checked to be that day's.
+- In case the tools have changed, each start judges the shop's sequence for every saved part and
+  booking again, though not players' entries. It also makes a quick search for a better par for
+  today's and tomorrow's parts, which can miss one.
