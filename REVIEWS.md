@@ -50,3 +50,45 @@ The first four were seen on the simulated clock and disk. NOTES.md names the fir
 - **Simulated:** a start with the clock 30 days behind, the morning that daylight saving begins, and a
   failing or very slow disk under a booking just before six.
 - **Not tried:** a build with different tools, which you've ruled out.
+
+## 2027-01-09, at 45e370c
+I looked where the review above didn't, and found no new bug.
+
+**The bug above is still there, and reaches invented parts too.** Of 3,000 parts from the designer, 9
+had two labels in nearly the same spot, which is about one daily puzzle a year. In
+20,25,25,25,50,30 / 90,-60,135,-45,-90, "60°" and "45°" are printed on top of each other.
+
+### For the owner to decide
+1. **`/healthz` says `ok` while nothing can be saved.** I replaced the data folder with a copy while
+   the server ran. Solutions and logins got 503 for the 150 s that I watched, and `/healthz` kept
+   giving 200, so a monitor wouldn't notice a day's play being refused. The log does say so, and
+   nothing that had been acknowledged was lost.
+2. **A token ends 30 days after its login,** even for someone who plays daily, and then gets 401.
+   Neither README.md nor NOTES.md says so. A player who has forgotten their password by then has
+   lost that name for good, since no route resets a password or removes another's account.
+3. **An invented part can repeat an earlier one,** whose solution is public by then. Among 12,000
+   four-bend designs, 17 pairs were the same part. That's about a 3% chance in five years.
+4. **After a change of tools, a booking can keep a par that can be beaten,** as README.md allows. I
+   booked 78,78,78 / 10,10 three days ahead, on a build whose frame was 10 mm nearer. The committed
+   build started, and listed it with one flip, while `POST /checks` gave none.
+5. **A reply's time gives a faint hint of a booking,** which README.md says nothing checks. The 404
+   for tomorrow took about 0.2 µs longer when it had a 4,000-byte lesson. That took 15,000 requests on
+   the same machine, and a booking with no lesson didn't show. I'd leave it.
+
+### What I tried
+- **Old data:** folders saved by builds of b820fb5, 70bb394 and fdba96f kept their open day's part,
+  ranks, steps and logins, and fdba96f's its booking. With other tools, a booking that now fails and
+  a beatable par for tomorrow each stopped the start, as NOTES.md says.
+- **`swings.svg`:** for 2,000 attempts, each panel's words and red flanges matched the attempt's
+  report, and its sheet matched my own model. I read all drawings as coordinates, with no renderer.
+- **Size and load:** 5,400 ranked players, after 600 more had left and a kill, matched a plain list on
+  every page. 90 of the slowest bookings at once took 8 s. One player on 600 connections didn't hold
+  up another, or the instructor. 6,400 withdrawals each invented a part within 0.1 s.
+- **Accounts and settings:** logging out, wrong passwords, 100 joins at once, names in other scripts,
+  a kill straight after leaving (60 times), odd idempotency keys, and unusual zones and instructor's
+  keys. Only a key with a tab inside it was accepted at the start and then never matched.
+- **Storage:** a data folder that's removed, moved or replaced in use, or reached through a link.
+- **Simulated:** a booking at six on a disk that stalls for up to ten minutes or fails, with a hang-up,
+  a kill or a power cut. Players never saw one part and then another. Solutions sent just before six
+  on a slow disk were all ranked. Parts kept coming after the clock had been 400 days ahead, and
+  through 400 days with both changes of daylight saving and a leap day.
