@@ -1,3 +1,4 @@
+import ./reader { numbers_in }
 import ./samples { deep_channel, step, zed }
 
 test "a side view has the sheet, with y running down, and its labels" {
@@ -32,14 +33,6 @@ fn Area.holds(self, other: Area) -> Bool {
 
 fn Area.overlaps(self, other: Area) -> Bool {
   @left < other.right and other.left < @right and @top < other.bottom and other.top < @bottom
-}
-
-// The numbers in these attributes of a tag, in order.
-fn numbers_in(tag: Str, names: [Str]) -> List<Int> {
-  names.flat_map(name => {
-    rest = tag.cut_text(" {name}=\"").1 else panic("the tag has that attribute")
-    rest.cut('"').0.replace(",", " ").words().map(it => it.to_int() else panic("that's a number"))
-  })
 }
 
 // An `svg` element shows only what's in its `view`.

@@ -8,6 +8,7 @@ import server/two_worlds
 import ./clients { attempt, instructor_key, sign_up, the_instructor, todays_part, wait_until }
 import ./judge
 import ./main
+import ./reader
 import ./samples { step }
 import ./sequence { Attempt }
 
@@ -383,6 +384,25 @@ test "a booking is drawn as it will be on its day, and an invented part isn't dr
     wait(day)
     expect anonymous().get("/parts/today/side-view.svg").body == picture.body
     expect draw_part("03-02").status() == 409
+  })
+}
+
+test "a crowded part's labels are clear of each other, and each is by what it names" {
+  with_server(() => {
+    written = each(
+      "30,20,20,100 / -15,135,-30",
+      "20,20,20,20,20 / 30,-90,-90,45",
+      "20,40,40,25,25 / -120,135,60,-30",
+      "25,30,25,30,20 / -120,-90,30,45",
+      "20,25,25,25,50,30 / 90,-60,135,-45,-90",
+      "20,40,25,20,20,30 / -61,45,90,90,-90",
+    )
+
+    expect put_part("03-02", written).status() == 200
+    picture = draw_part("03-02").body
+    expect reader.flaws(picture, part_of(written)) == []
+    wait_until("03-02T06:00:00")
+    expect anonymous().get("/parts/today/side-view.svg").body == picture
   })
 }
 
