@@ -1,4 +1,6 @@
-import ./reader { numbers_in }
+import random { Rng }
+import ./part { Angle, Length }
+import ./reader { flaws, numbers_in }
 import ./samples { deep_channel, step, zed }
 
 test "a side view has the sheet, with y running down, and its labels" {
@@ -6,6 +8,30 @@ test "a side view has the sheet, with y running down, and its labels" {
   expect picture.contains(`points="0,0 400,0 400,-400 800,-400"`)
   expect picture.count(">40<") == 3 and picture.count(">90°<") == 2
   expect picture.contains(">start<") and picture.contains(">2<")
+}
+
+test "any side view can be read" (part: Part) { expect flaws(side_view(part).xml(), part) == [] }
+
+// Generated parts are mostly roomy. These have short flanges, and some curl up or fold back.
+fn cramped_part(edit rng: Rng) -> Part {
+  (bend_count, spread, leaning) = (1 + rng.below(8), [1, 11, 31, 101][rng.below(4)], rng.float())
+  step = [1, 15, 45][rng.below(3)]
+  Part {
+    flanges: List.filled_by<Length>(bend_count + 1, _ => 20 + rng.below(spread)),
+    bends: List.filled_by<Angle>(bend_count, _ => {
+      angle = step * (1 + rng.below(135 / step))
+      if rng.chance(leaning) { angle } else { -angle }
+    }),
+  }
+}
+
+test "so can those of 3,000 cramped parts" {
+  set_time_limit(120s)
+  var rng = random.new(1)
+  for _ in 0..3_000 {
+    part = cramped_part(edit rng)
+    expect (part, flaws(side_view(part).xml(), part)) == (part, [])
+  }
 }
 
 test "the swings stop at the first collision, whose flange is red" {

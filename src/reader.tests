@@ -222,9 +222,19 @@ fn Picture.misreadings(self, part: Part) -> List<Text> {
     .map(((seen, meant)) => "{meant} reads as {seen}")
 }
 
+// No such part can be made, and nothing could tell two corners apart that are in the same place.
+fn Picture.runs_into_itself(self) -> Bool {
+  flanges = strokes(@corners)
+  for at in 2..flanges.size {
+    if flanges[..at - 1].any(it => it.distance(flanges[at]) < 15.0) { return true }
+  }
+
+  false
+}
+
 // All that's wrong with this side view of the part.
 pub fn flaws(svg: Str, part: Part) -> List<Text> {
   picture = Picture(svg)
   expect picture.marks.size == 3 * part.bends.size + 5
-  picture.clashes() + picture.misreadings(part)
+  picture.clashes() + if picture.runs_into_itself() { [] } else { picture.misreadings(part) }
 }
