@@ -25,6 +25,7 @@
 10. The instructor's key isn't a player's token, and is never saved or logged.
 11. Steps that are shown beside my name are ones that I sent. They make that day's part, with exactly
     the score that's shown beside them, and showing them changes nobody's rank or score.
+12. I can read every length and angle in a side view, and tell which flange or bend it belongs to.
 
 ## Other rules
 - The clock is trusted, so a jump ahead closes for good each day that it passes, booked ones too. If
@@ -35,6 +36,9 @@
 - Touching isn't a hit: it takes an overlap of more than 0.05 mm. The sheet's edges count as rounded,
   and so reach 1 mm past their flanges.
 - A failure lists every flange that hits at its angle, even one that's wholly inside a tool.
+- In a side view, no label touches another or the sheet, or leaves the picture. A disc is nearest its
+  own corner, an angle its own disc, and a length its own flange. Where there's no room for that, a
+  label stands further off, with a line to what it names. An angle goes with its disc.
 - A step is drawn smaller if that's what it takes to show the whole sheet.
 - Only the swing is checked. The sheet is taken to slide in and out of the press sideways.
 - Invented parts have four bends on Monday and Tuesday, five on Wednesday and Thursday, and six on

@@ -111,7 +111,7 @@ documented, and that the code runs to its end. These gaps apply to every rule be
 
 | Rule | Proved | Only tested |
 |-|-|-|
-| Judging | A sequence is `formed` exactly when it makes every bend once, with the right face up, and no collision is found at any whole degree. A failure names the first step at fault and a true reason. A collision has its first angle, and lists all the hits that are found there, and no others. | What the drawings say, and that each shows the whole sheet. Labels can overlap, which nothing tests. |
+| Judging | A sequence is `formed` exactly when it makes every bend once, with the right face up, and no collision is found at any whole degree. A failure names the first step at fault and a true reason. A collision has its first angle, and lists all the hits that are found there, and no others. | What the drawings say, and that each shows the whole sheet. That a side view's labels touch nothing and can't be mistaken, which is read back from the drawings of over 3,000 parts, with the widths of a wide sans-serif font. |
 | Checking | A part is called impossible only if no sequence makes it. Then `steps` goes as far as any sequence can without failing. Otherwise `steps` makes the part, at par. | `working_orders`, which is compared with trying every sequence on 150 parts of up to four bends. The slowest parts that were found take about 0.25 s. |
 | Parts | No part is saved or booked without a sequence that makes it. A day never loses its puzzle, changes its hours or closes early. Its part, title and lesson can't change while the clock is past its morning, or ever again once it's closed or solved. | That a part appears each morning at six, and closes the next. That an invented one's order matters. That players wait for a booking that's still being saved at six. |
 | Bookings | Only the instructor changes a booking, or replaces a part that's waiting for its morning. A booked day's puzzle has the booking's part and title, and any other day's has no title. | That only the key makes a caller the instructor. That the puzzle has the booking's lesson. Which bookings are refused and why, including `same_part`, and which are listed. |

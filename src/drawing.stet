@@ -1,8 +1,9 @@
 // SVG pictures of a part and of the press. Their unit is a tenth of a millimeter, and their y runs
 // down.
 import markup
-import ./geometry { Point, microns_per_mm }
+import ./geometry { Point, Segment }
 import ./judge { Fault }
+import ./labeling { Label }
 import ./machine { Obstacle, Punch, Swing }
 import ./part { Part }
 import ./press
@@ -42,48 +43,57 @@ fn document(left: Int, top: Int, width: Int, height: Int, content: [Html]) -> Ht
 // A right angle to the left, which on a side view is the way that the top face looks.
 const leftward = 180
 
+const captions = ["Lengths are in mm, and angles from flat.", "The top face is orange."]
+const caption_size = 28
+
 // The finished part, with each flange's length, and each bend's number and angle.
 pub fn side_view(part: Part) -> Html {
-  points = part.side_view()
-  var metal: List<Html> = [line(points, steel, 20)], labels = List<Html>(), direction = 0
-  for at, length in part.flanges {
-    if at > 0 {
-      angle = part.bends[at - 1]
-      outward = direction + angle - angle.sign() * leftward
-      labels.push(bend_label(points[at], outward, at, angle))
-      direction += 2 * angle
-    }
-
+  (points, labels) = (part.side_view(), labeling.labels(part))
+  var shapes: List<Html> = [line(points, steel, 20)], direction = 0
+  for at in 0..part.flanges.size {
+    if at > 0 { direction += 2 * part.bends[at - 1] }
     top_face = points[at..at + 2].map(it => it.toward(direction + leftward, 900))
-    metal.push(line(top_face, top_face_color, 8))
-    middle = points[at].toward(direction, length * microns_per_mm / 2)
-    labels.push(label(middle.toward(direction + roomy_side(part, at), 6_000), "{length}", 36))
+    shapes.push(line(top_face, top_face_color, 8))
   }
 
-  labels.push(label(points[0].toward(2 * leftward, 7_000), "start", 36))
-  labels.push(label(points[points.size - 1].toward(direction, 7_000), "end", 36))
+  shapes.append(labels.map(draw_label))
 
-  (xs, ys) = (points.map(x_of).sorted(), points.map(y_of).sorted())
-  (left, right) = (xs[0] - 250, xs[xs.size - 1] + 250)
-  (top, bottom) = (ys[0] - 250, ys[ys.size - 1] + 250)
-  caption = Point { x: (left + right) * 50, y: -(bottom - 30) * 100 }
-  labels.push(label(caption, "Lengths are in mm, and angles from flat.", 28))
-  labels.push(label(caption.toward(-leftward, 4_000), "The top face is orange.", 28))
-  document(left, top, right - left, bottom - top + 60, metal + labels)
+  // There's a margin round the sheet and each label. The captions go at its foot, and may be wider.
+  contents = geometry.box_around(
+    corners(
+      points.map(it => it.box(25_000, 25_000)) + labels.map(it => it.center.box(10_000, 9_000))
+    )
+  )
+
+  caption = Point { x: (contents.from.x + contents.to.x) / 2, y: contents.from.y + 3_000 }
+  shapes.push(label(caption, captions[0], caption_size))
+  shapes.push(label(caption.toward(-leftward, 4_000), captions[1], caption_size))
+
+  widest = labeling.text_box(caption, captions[0], caption_size * 100)
+  view = geometry.box_around(corners([contents, widest]))
+  (left, top) = (x_of(view.from), y_of(view.to))
+  document(left, top, x_of(view.to) - left, y_of(view.from) - top + 60, shapes)
 }
 
-// The side of a flange that its neighbors lean away from.
-fn roomy_side(part: Part, flange_index: Int) -> Int {
-  adjoining = part.bends[max(flange_index - 1, 0)..min(flange_index + 1, part.bends.size)]
-  if adjoining.sum() > 0 { -leftward } else { leftward }
-}
+fn corners(boxes: [Segment]) -> List<Point> { boxes.flat_map(it => [it.from, it.to]) }
 
-fn bend_label(corner: Point, outward: Int, number: Int, angle: Int) -> Html {
-  center = corner.toward(outward, 6_000)
-  """
-    <circle cx="{x_of(center)}" cy="{y_of(center)}" r="30" fill="{steel}"/>
-    {label(center, "{number}", 40, "white")}{label(corner.toward(outward, 14_000), "{angle.abs()}°", 32)}
-    """
+fn draw_label(placed: Label) -> Html {
+  (center, size) = (placed.center, placed.kind.size / 100)
+  var shapes = List<Html>()
+  if placed.leader is some(Segment { from, to }) {
+    shapes.push("""
+      <line x1="{x_of(from)}" y1="{y_of(from)}" x2="{x_of(to)}" y2="{y_of(to)}" stroke="{steel}" stroke-width="3"/>
+      """)
+  }
+
+  if placed.kind is :disc {
+    shapes.push("""
+      <circle cx="{x_of(center)}" cy="{y_of(center)}" r="{labeling.disc_radius / 100}" fill="{steel}"/>
+      """)
+  }
+
+  shapes.push(label(center, placed.text, size, if placed.kind is :disc { "white" } else { steel }))
+  Html.join(shapes)
 }
 
 // Each panel has a window on the press, with two lines of text above it.

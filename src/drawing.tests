@@ -34,6 +34,20 @@ test "so can those of 3,000 cramped parts" {
   }
 }
 
+test "a line doesn't seem to begin at a label that it passes" {
+  part = each(
+    Part { flanges: [21, 24, 30, 21], bends: [105, 120, 105] },
+    Part { flanges: [37, 26, 46, 49, 21, 22, 35], bends: [-112, -107, -84, -74, -3, -112] },
+  )
+
+  picture = side_view(part).xml()
+  expect picture.contains("<line") and flaws(picture, part) == []
+}
+
+test "a part that has room for its labels needs no lines" {
+  expect not side_view(each(zed(), deep_channel())).xml().contains("<line")
+}
+
 test "the swings stop at the first collision, whose flange is red" {
   picture = swings(deep_channel(), [step(1), step(2), step(1)]).xml()
   expect picture.count(">Clear<") == 1 and picture.contains(">Collision at 67°<")

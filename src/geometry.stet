@@ -56,6 +56,46 @@ fn Segment.passes_within(self, gap: Microns, point: Point) -> Bool {
   offset * offset < i128(gap * gap) * i128(squared_length)
 }
 
+// Rounded down.
+pub fn Segment.distance_to(self, point: Point) -> Int {
+  squared_length = @from.squared_distance(@to)
+  along = (@to.x - @from.x) * (point.x - @from.x) + (@to.y - @from.y) * (point.y - @from.y)
+  if along <= 0 { return @from.squared_distance(point).isqrt() }
+  if along >= squared_length { return @to.squared_distance(point).isqrt() }
+
+  @offset(point).abs() / squared_length.isqrt()
+}
+
+// The rising diagonal of an upright box that's centered here.
+pub fn Point.box(self, half_width: Microns, half_height: Microns) -> Segment {
+  Segment {
+    from: Point { x: @x - half_width, y: @y - half_height },
+    to: Point { x: @x + half_width, y: @y + half_height },
+  }
+}
+
+// The distance to the solid box that has this rising diagonal.
+pub fn Segment.distance_to_box(self, box: Segment) -> Int {
+  falling = Segment {
+    from: Point { ..box.from, y: box.to.y },
+    to: Point { ..box.to, y: box.from.y },
+  }
+
+  if @is_within(1, box) or @is_within(1, falling) { return 0 }
+
+  var least = Int.max_value()
+  for corner in [box.from, box.to, falling.from, falling.to] {
+    least = min(least, @distance_to(corner))
+  }
+
+  for end in [@from, @to] {
+    nearest = Point { x: end.x.clamp(box.from.x, box.to.x), y: end.y.clamp(box.from.y, box.to.y) }
+    least = min(least, end.squared_distance(nearest).isqrt())
+  }
+
+  least
+}
+
 // Whether an upright or a level strip that's `gap` wide fits between the segments.
 pub fn Segment.is_apart(self, gap: Microns, other: Segment) -> Bool {
   min(@from.x, @to.x) - max(other.from.x, other.to.x) >= gap
