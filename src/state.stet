@@ -6,6 +6,7 @@ import server/store
 import ./booking { Booking }
 import ./instructor
 import ./judge
+import ./part { Part }
 import ./puzzle { Puzzle }
 import ./sequence { Score, Step }
 import ./solver
@@ -78,6 +79,22 @@ pub fn State.puzzle_has_begun(self, day: Date, now: Moment) -> Bool {
     or puzzle.is_closed
     or not @entries.all_by(it => it.standing).under(day).keys().is_empty()
     or @days_with_leavers.has(day)
+}
+
+// Whether no other day has this part, be it published, waiting or booked.
+pub fn State.is_new_part(self, day: Date, part: Part) -> Bool {
+  claim result == every other: Date { other == day or not @has_part(other, part) }
+
+  for other in @bookings.all().keys() + @puzzles.all().keys() {
+    if other != day and @has_part(other, part) { return false }
+  }
+
+  true
+}
+
+pub fn State.has_part(self, day: Date, part: Part) -> Bool {
+  (@bookings.get(day) is some(booking) and booking.part.is_same_as(part))
+    or (@puzzles.get(day) is some(puzzle) and puzzle.part.is_same_as(part))
 }
 
 // If the day has a puzzle, it's the booked one, or an invented one if there's no booking.
@@ -191,6 +208,14 @@ pub State is saved_state.Stored {
 
     kept_as_booked = tx.keeps_rule("a day's puzzle is the one that's booked, if any is", as_booked)
     proved require kept_as_booked
+
+    is_new = puzzles.all_changes(before.puzzles, (day, old_row, new_row) => {
+      added = new_row else return true
+      only_closes(old_row, new_row) or added.title is not none or after.is_new_part(day, added.part)
+    })
+
+    kept_is_new = tx.keeps_rule("an invented part is no other day's", is_new)
+    proved require kept_is_new
 
     closes_on_time = puzzles.all_changes(before.puzzles, (_, _, new_row) => {
       if new_row is some(puzzle) and puzzle.is_closed { tx.now >= puzzle.closes } else { true }

@@ -15,6 +15,15 @@ fn zed_puzzle(solution: [Step] = [step(1), step(2, :bottom)]) -> Puzzle {
   Puzzle(Design { part: zed(), solution }, opens, closes)
 }
 
+// It's the only one here that isn't a zed.
+fn angle_puzzle() -> Puzzle {
+  Puzzle(
+    Design { part: Part { flanges: [40, 40], bends: [90] }, solution: [step(1)] },
+    opens,
+    closes,
+  )
+}
+
 // It makes the zed with one flip, and with a tool change unless `punch` is the straight one.
 fn zed_entry(punch: Punch) -> Entry {
   Entry { steps: [step(1), step(2, :bottom, :start, punch)], at: opens }
@@ -40,8 +49,10 @@ fn is_allowed(user_id: Str, now: Moment, make_edit: fn(edit State)) -> Bool {
 }
 
 test "a part is saved only with a sequence that makes it" {
-  expect is_allowed("", opens, state => state.puzzles.insert(day(3), zed_puzzle()))
-  expect not is_allowed("", opens, state => state.puzzles.insert(day(3), zed_puzzle([step(1)])))
+  expect is_allowed("", opens, state => state.puzzles.insert(day(3), angle_puzzle()))
+
+  unfinished = Puzzle(Design { part: deep_channel(), solution: [step(1)] }, opens, closes)
+  expect not is_allowed("", opens, state => state.puzzles.insert(day(3), unfinished))
 
   striking = Puzzle(Design { part: deep_channel(), solution: [step(1), step(2)] }, opens, closes)
   expect not is_allowed("", opens, state => state.puzzles.insert(day(3), striking))
@@ -66,7 +77,7 @@ test "a puzzle doesn't close early" {
   closed = zed_puzzle().closed()
   expect is_allowed("", closes, state => state.puzzles.put(day(1), closed))
   expect not is_allowed("", closes - 1ms, state => state.puzzles.put(day(1), closed))
-  expect not is_allowed("", opens, state => state.puzzles.insert(day(3), closed))
+  expect not is_allowed("", opens, state => state.puzzles.insert(day(3), angle_puzzle().closed()))
 }
 
 // As in `two_days`, but the first two puzzles are booked, and so are a third, which nobody has
@@ -148,6 +159,25 @@ test "a day's puzzle is the one that's booked, if any is" {
   expect broken_rule(0, early, state => state.puzzles.insert(day(5), booked)) == rule
   expect broken_rule(role, early, state => state.bookings.put(day(3), retitled())) == rule
   expect broken_rule(role, early, state => state.bookings.remove(day(3))) == rule
+}
+
+test "an invented part is no other day's, though a booking may be one that's waiting" {
+  (role, rule) = (instructor.role, "an invented part is no other day's")
+  booking = Booking { ..zed_booking(), part: angle_puzzle().part, solution: [step(1)] }
+  expect broken_rule(0, early, state => state.puzzles.insert(day(5), angle_puzzle())) == ""
+  expect broken_rule(0, early, state => state.puzzles.insert(day(5), zed_puzzle())) == rule
+  expect broken_rule(role, early, state => {
+    state.puzzles.insert(day(5), angle_puzzle())
+    state.bookings.insert(day(6), booking)
+  }) == rule
+
+  var before = State {}, tx = saved_state.fake_tx("", early, role)
+  before.puzzles.insert(day(5), angle_puzzle())
+  var after = copy before
+  after.bookings.insert(day(6), booking)
+  after.puzzles.insert(day(6), Puzzle.booked(booking, opens, closes))
+  saved_state.run_rules(before, after, edit tx)
+  expect tx.broken_rule is none
 }
 
 test "a player can change only their own entries" {
