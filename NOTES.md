@@ -26,6 +26,8 @@
 11. Steps that are shown beside my name are ones that I sent. They make that day's part, with exactly
     the score that's shown beside them, and showing them changes nobody's rank or score.
 12. I can read every length and angle in a side view, and tell which flange or bend it belongs to.
+13. The service never invents a part that another day already has, whether it's published, waiting
+    or booked.
 
 ## Other rules
 - The clock is trusted, so a jump ahead closes for good each day that it passes, booked ones too. If
@@ -44,7 +46,6 @@
 - Invented parts have four bends on Monday and Tuesday, five on Wednesday and Thursday, and six on
   other days. At most a quarter of the orders of those bends can work.
 - A day that has had a ranked solution has still begun after its players have left.
-- A booking isn't compared with an invented part that's still waiting, since a refusal would show it.
 - An empty `INSTRUCTOR_KEY` counts as not set, and spaces at its ends aren't part of it.
 - If a day's booking is still being saved at its morning, requests for parts wait until it has been.
 - A `:day` under /schedule that's neither `today` nor a date gets 404.

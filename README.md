@@ -98,6 +98,10 @@ them too, or else 404 if the day has no booking.
 | 422 | `cannot_be_made` | No sequence makes the part |
 | 409 | `same_part` | The part is published or is booked for another day, which the `message` names. It may be read from its other end, or turned over |
 
+A part that's invented is never the same, in that sense, as any other day's. But a booking isn't
+compared with an invented part that's waiting for its morning, since a refusal would show it. So a
+booking can, by chance, repeat tomorrow's part.
+
 ## What's proved, and what's only tested
 The proofs cover the code that judges, searches, ranks and saves. They assume that the store works as
 documented, and that the code runs to its end. These gaps apply to every rule below:
@@ -113,7 +117,7 @@ documented, and that the code runs to its end. These gaps apply to every rule be
 |-|-|-|
 | Judging | A sequence is `formed` exactly when it makes every bend once, with the right face up, and no collision is found at any whole degree. A failure names the first step at fault and a true reason. A collision has its first angle, and lists all the hits that are found there, and no others. | What the drawings say, and that each shows the whole sheet. That a side view's labels touch nothing and can't be mistaken, which is read back from the drawings of over 3,000 parts, with the widths of a wide sans-serif font. |
 | Checking | A part is called impossible only if no sequence makes it. Then `steps` goes as far as any sequence can without failing. Otherwise `steps` makes the part, at par. | `working_orders`, which is compared with trying every sequence on 150 parts of up to four bends. The slowest parts that were found take about 0.25 s. |
-| Parts | No part is saved or booked without a sequence that makes it. A day never loses its puzzle, changes its hours or closes early. Its part, title and lesson can't change while the clock is past its morning, or ever again once it's closed or solved. | That a part appears each morning at six, and closes the next. That an invented one's order matters. That players wait for a booking that's still being saved at six. |
+| Parts | No part is saved or booked without a sequence that makes it. A day never loses its puzzle, changes its hours or closes early. Its part, title and lesson can't change while the clock is past its morning, or ever again once it's closed or solved. When a part is invented, no other day has the same one, published, waiting or booked. | Which parts count as the same. That a part appears each morning at six, and closes the next. That an invented one's order matters. That players wait for a booking that's still being saved at six. |
 | Bookings | Only the instructor changes a booking, or replaces a part that's waiting for its morning. A booked day's puzzle has the booking's part and title, and any other day's has no title. | That only the key makes a caller the instructor. That the puzzle has the booking's lesson. Which bookings are refused and why, including `same_part`, and which are listed. |
 | Par | `par` is the score of the shop's sequence, and no sequence that makes the part beats it, with the tools of the build that saved or booked the part. | |
 | Entries | Only a sequence that makes the part enters a ranking, and only while its day is open. A player whose solution is judged in time is left with one at least as good, unless saving it fails. Only a better one of theirs replaces it, and it's deleted only once their account is. | That the entry has the very steps that were sent, and `is_new_best`. That deleting an account does remove its entries. |

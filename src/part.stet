@@ -29,6 +29,8 @@ pub fn Part.is_same_as(self, other: Part) -> Bool {
   })
 }
 
+pub proof fn sameness_is_mutual(a: Part, b: Part) { claim a.is_same_as(b) == b.is_same_as(a) }
+
 // The middle line of the finished sheet. Its first flange runs along the x axis, top face up.
 pub fn Part.side_view(self) -> List<Point> {
   claim never panics

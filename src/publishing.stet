@@ -10,6 +10,7 @@ import server/saved_state { Tx }
 import ./booking { Booking }
 import ./designer { BendCount }
 import ./judge
+import ./part { Part }
 import ./puzzle { Puzzle }
 import ./sequence
 import ./solver
@@ -32,11 +33,18 @@ pub fn prepare(edit state: State, edit tx: Tx) {
   past_bookings = state.bookings.all().before(today).keys()
   for day in past_bookings + [today, day_after(today)] {
     invariant only_adds_puzzles(old state, state, tx.now)
+    invariant invents_no_repeat(old state, state)
 
     if state.puzzles.has(day) { continue }
 
     (opens, closes) = (morning(shop_zone, day), morning(shop_zone, day_after(day)))
     puzzle = puzzle_for(state, day, opens, closes)
+    prove every earlier: Part {
+      puzzle.part.is_same_as(earlier) == earlier.is_same_as(puzzle.part)
+    } by {
+      part.sameness_is_mutual(earlier, puzzle.part)
+    }
+
     state.puzzles.insert(day, if tx.now >= closes { puzzle.closed() } else { puzzle })
   }
 }
@@ -48,6 +56,14 @@ spec fn only_adds_puzzles(before: State, after: State, now: Moment) -> Bool {
         and after.puzzles.row(day) is some(added)
         and suits(added, before.bookings.row(day))
         and (now >= added.closes or not added.is_closed))
+  }
+}
+
+spec fn invents_no_repeat(before: State, after: State) -> Bool {
+  every day: Date, other: Date {
+    if before.puzzles.row(day) is none and after.puzzles.row(day) is some(added) {
+      added.title is not none or other == day or not after.has_part(other, added.part)
+    }
   }
 }
 
@@ -69,10 +85,11 @@ pub fn remake_puzzle(edit state: State, day: Date) {
   state.puzzles.put(day, puzzle_for(state, day, waiting.opens, waiting.closes))
 }
 
-// The day's booked part, or else a new invention.
+// The day's booked part, or else an invention that no other day has.
 fn puzzle_for(state: State, day: Date, opens: Moment, closes: Moment) -> Puzzle {
   claim suits(result, state.bookings.row(day))
   claim result.opens == opens and result.closes == closes and not result.is_closed
+  claim result.title is not none or state.is_new_part(day, result.part)
 
   if state.bookings.get(day) is some(booking) {
     if not booking.has_checked_solution() { panic("each booking was judged at the start") }
@@ -81,7 +98,10 @@ fn puzzle_for(state: State, day: Date, opens: Moment, closes: Moment) -> Puzzle 
 
   // A seed that came from the date would let anyone work out tomorrow's part.
   var rng = random.new(Random.bytes(8).load_le64(0))
-  Puzzle(designer.design(edit rng, bend_count(day)), opens, closes)
+  loop {
+    design = designer.design(edit rng, bend_count(day))
+    if state.is_new_part(day, design.part) { return Puzzle(design, opens, closes) }
+  }
 }
 
 // Saved parts were checked by the build that saved them, whose tools may have been different. A

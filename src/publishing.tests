@@ -3,7 +3,6 @@ import ./designer { Design }
 import ./samples { deep_channel, step, zed_booking }
 import ./sequence { Step }
 import ./booking { Booking }
-import ./part { Part }
 
 fn moment(text: Str) -> Moment { time.parse(text) else panic("that's a time") }
 
