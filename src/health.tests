@@ -1,5 +1,5 @@
 // `GET /healthz`, on the real server. Each test begins on Monday 2027-03-01, just after 09:00 UTC.
-import server/scenarios { anonymous, set_disk_fault, wait }
+import server/scenarios { DiskFault, TestClient, anonymous, consistently, set_disk_fault, wait }
 import ./clients { attempt, instructor_key, sign_up, the_instructor, wait_until }
 import ./main
 import ./samples { step }
@@ -13,6 +13,7 @@ fn with_server(scene: fn()) {
 fn health() -> Int { anonymous().get("/healthz").status() }
 
 const tray = `{"flanges":[40,200,40],"bends":[90,90],"title":"Tray"}`
+const angle = `{"flanges":[30,400],"bends":[90],"title":"Angle"}`
 const tray_steps = [step(1), step(2, :top, :end)]
 
 test "the health check fails while the disk is full, and recovers by itself" {
@@ -46,5 +47,67 @@ test "ordinary refusals don't fail the health check" {
     expect health() == 200
     wait(1m)
     expect health() == 200
+  })
+}
+
+// A new day needs nobody to send anything: the last one's close is saved, and the next one's part.
+type Save = nothing | solution | join | login | booking | new_day
+
+// Returns the reply's status, if there's a request and it gets one.
+fn Save.send(self, ann: TestClient) -> Int? {
+  reply = match self {
+    :nothing | :new_day => return none
+    :solution => attempt(ann, tray_steps)
+    :join => anonymous().post("/join", "name=bo&password=bo+password", :form)
+    :login => anonymous().post("/login", "name=ann&password=ann+password", :form)
+    :booking => the_instructor().put("/schedule/2027-03-09", angle)
+  }
+
+  if reply.end is :status(status) { status } else { none }
+}
+
+// Returns Ann, on a day whose part is the tray.
+fn get_ready_for(save: Save) -> TestClient {
+  expect the_instructor().put("/schedule/2027-03-02", tray).status() == 200
+  wait_until(if save is :new_day { "03-03T05:59:59" } else { "03-02T07:10:00" })
+  sign_up("ann")
+}
+
+test "however the disk fails, and whatever is being saved, the health check follows it" {
+  set_time_limit(120s)
+  with_server(() => {
+    (fault, save) = (each<DiskFault>(:full, :error), each(Save.all))
+    ann = get_ready_for(save)
+    set_disk_fault(fault)
+    _ = save.send(ann)
+    wait(1m)
+    expect consistently(5m, () => health() == 503)
+
+    set_disk_fault(:ok)
+    wait(2m)
+    expect consistently(5m, () => health() == 200)
+    if save.send(ann) is some(status) { expect status == 200 }
+  })
+}
+
+test "a monitor that asks once a minute sees even one save that fails" {
+  with_server(() => {
+    (fault, save) = (each<DiskFault>(:full, :error), each<Save>(:solution, :join, :booking))
+    ann = get_ready_for(save)
+    set_disk_fault(fault)
+    expect (save.send(ann) else 0) >= 500
+    set_disk_fault(:ok)
+    expect consistently(59s, () => health() == 503)
+    wait(1m)
+    expect health() == 200
+  })
+}
+
+test "a disk that hangs fails the health check, and one that's only slow doesn't" {
+  with_server(() => {
+    (delay, status) = each((200ms, 200), (10m, 503))
+    set_disk_fault(:slow(delay))
+    wait(1m)
+    expect health() == status
   })
 }
