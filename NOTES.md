@@ -28,6 +28,7 @@
 12. I can read every length and angle in a side view, and tell which flange or bend it belongs to.
 13. The service never invents a part that another day already has, whether it's published, waiting
     or booked.
+14. If my solutions can't be saved, the health check says so.
 
 ## Other rules
 - The clock is trusted, so a jump ahead closes for good each day that it passes, booked ones too. If
@@ -46,6 +47,9 @@
 - Invented parts have four bends on Monday and Tuesday, five on Wednesday and Thursday, and six on
   other days. At most a quarter of the orders of those bends can work.
 - A day that has had a ranked solution has still begun after its players have left.
+- The health check goes by a trial save every 30 seconds too, so it fails even if nobody is playing.
+  A trial that has taken 25 seconds counts as failing. After a failure it gives 503 for at least a
+  minute.
 - An empty `INSTRUCTOR_KEY` counts as not set, and spaces at its ends aren't part of it.
 - If a day's booking is still being saved at its morning, requests for parts wait until it has been.
 - A `:day` under /schedule that's neither `today` nor a date gets 404.

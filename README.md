@@ -12,6 +12,9 @@ It listens on `HOST`:`PORT` (127.0.0.1:8080) and keeps its data in the folder `D
 begins at 06:00 in `SHOP_ZONE` (UTC), which takes a name such as Europe/Berlin. `INSTRUCTOR_KEY`, of
 at least 16 characters, lets the instructor in. Without it, nobody can check or book a part.
 
+Point a monitor at `GET /healthz`. It gives 503 within a minute of a save failing, as on a full disk,
+and 200 within two minutes of saving being possible again. Parts and rankings can be read meanwhile.
+
 ## Playing
 Join, and put the token from the reply in `TOKEN`:
 
@@ -59,7 +62,7 @@ best solution of the day is the one that's ranked.
 | `POST /parts/:day/swings.svg` | yes | Draws the same steps in the press, and ranks nothing |
 | `GET /parts/:day/my-best` | yes | Shows your best solution and its rank |
 | `GET /parts/:day/ranking` | | Lists players, ranks and scores, with each one's `steps` once its day is over |
-| `GET /healthz` | | Says whether the server is ready |
+| `GET /healthz` | | Says whether the server is ready, and can save |
 
 `:day` is `today` or a date such as 2027-03-01. A list takes `limit`, up to 200, and `from`, which
 is the `next` of the page before.
@@ -126,8 +129,9 @@ documented, and that the code runs to its end. These gaps apply to every rule be
 | Tomorrow's part | Before its morning, by the server's clock, a part is neither found nor listed. Looking up a day gives no hint of which part is waiting, or of whether it's booked. From its morning on, a part is found by its date. | That nothing else gives a hint, such as the list's `next`. The routes are tested to reply alike with two different parts waiting, and with a day booked or not. |
 | The shop's sequence, and the lesson | `GET /parts` and `GET /parts/:day` show them only once the ranking can take no more entries. Until then, those tell nothing about them but `par`. | That no other route shows them to a player. |
 
-It's also only tested that the key is never saved or logged, and that asking again and again stores
-nothing more. Nothing checks whether the time that a reply takes gives a secret away.
+It's also only tested that the key is never saved or logged, that asking again and again stores
+nothing more, and that `/healthz` follows a full, failing or hung disk, which is simulated. Nothing
+checks whether the time that a reply takes gives a secret away.
 
 **Checked as it runs**
 - Every change is checked against the rules about what's saved, except the rule about `par`.

@@ -1,5 +1,7 @@
 // `GET /healthz`, on the real server. Each test begins on Monday 2027-03-01, just after 09:00 UTC.
-import server/scenarios { DiskFault, TestClient, anonymous, consistently, set_disk_fault, wait }
+import server/scenarios {
+  DiskFault, TestClient, anonymous, consistently, main_host, set_disk_fault, wait,
+}
 import ./clients { attempt, instructor_key, sign_up, the_instructor, wait_until }
 import ./main
 import ./samples { step }
@@ -109,5 +111,32 @@ test "a disk that hangs fails the health check, and one that's only slow doesn't
     set_disk_fault(:slow(delay))
     wait(1m)
     expect health() == status
+  })
+}
+
+test "the health check leaves nothing in the store" {
+  with_server(() => {
+    before = scenarios.stored_rows()
+    expect consistently(5m, () => health() == 200)
+    wait(10s)
+    expect scenarios.stored_rows() == before
+  })
+}
+
+// The store keeps some room in reserve, for joining and logging in but not for solutions.
+test "the health check fails on a disk that fills up, for as long as solutions do" {
+  set_time_limit(120s)
+  with_server(() => {
+    (ann, room) = (get_ready_for(:solution), each(0, 600, 5_000))
+    main_host().edit_disk(disk => disk.free_bytes = room)
+    for number in 0..200 { _ = sign_up("player{number}") }
+
+    wait(1m)
+    expect consistently(10m, () => health() == 503)
+    expect Save.login.send(ann) == 200 and Save.solution.send(ann) == 507
+
+    main_host().edit_disk(disk => disk.free_bytes = 1_000_000_000)
+    wait(2m)
+    expect health() == 200 and attempt(ann, tray_steps).int_at("rank") == 1
   })
 }

@@ -1,6 +1,7 @@
 // Which Bend Comes First: a daily puzzle about the order of bends on a press brake.
 
 import cores
+import error
 import settings
 import system
 import tzdata
@@ -13,6 +14,7 @@ import server/rules
 import server/saved_state
 import ./accounts
 import ./drawing_routes
+import ./health
 import ./instructor
 import ./part_routes
 import ./play_routes
@@ -28,11 +30,16 @@ fn add_routes(edit router: http.Router<Text>) {
   drawing_routes.add_routes(edit router)
   schedule_routes.add_routes(edit router)
   publishing.add_jobs(edit router)
-  router.health("/healthz", () => true)
+  health.add_routes(edit router)
 }
 
 fn sign_in(access: instructor.Access, request: http.SignInRequest) -> auth.SignIn<Text> {
   access.sign_in(request) else members.identify_caller(request, database.members())
+}
+
+fn error_reply(request: http.Request, failure: error.Error) -> http.Response {
+  health.notice(failure)
+  http.coded_errors(request, failure)
 }
 
 // HOSTS lists the names that the server answers to, DATA is the folder for its data, SHOP_ZONE
@@ -75,7 +82,7 @@ fn main() {
         port,
         http_config,
         request => sign_in(access, request),
-        http.coded_errors,
+        error_reply,
         add_routes,
         store: database.upkeep(),
       )

@@ -57,6 +57,9 @@ pub type State {
 
   // The days whose rankings have lost a player. Such a day has begun, even if nobody is left.
   pub days_with_leavers: store.Table<Date, ()> = store.Table(),
+
+  // The health check adds a row here to see whether it can, and then removes it.
+  pub trials: store.Table<Int, Text> = store.Table(),
 }
 
 pub State is store.Tables
@@ -108,8 +111,7 @@ fn State.follows_booking(self, day: Date) -> Bool {
 // Deletes a removed member's rows. The library calls it as that member.
 pub fn State.remove_member(edit self, edit tx: Tx, _member_id: Str) {
   // A new table won't compile until it's listed here.
-  // A new table won't compile until it's listed here.
-  State { puzzles: _, entries: _, bookings: _, days_with_leavers: _ } = self
+  State { puzzles: _, entries: _, bookings: _, days_with_leavers: _, trials: _ } = self
   if tx.members.get(tx.user_id) is not none { panic("their account is gone by now") }
   keys = @entries.all().under(tx.user_id).keys()
   for at, key in keys {
@@ -136,8 +138,7 @@ pub State is saved_state.Stored {
   // saved.
   fn rules(before: State, after: State, edit tx: Tx) {
     // A new table won't compile until it's listed here.
-    // A new table won't compile until it's listed here.
-    State { puzzles, entries, bookings, days_with_leavers } = after
+    State { puzzles, entries, bookings, days_with_leavers, trials: _ } = after
 
     can_be_made = puzzles.all_changes(before.puzzles, (_, old_row, new_row) => {
       added = new_row else return true
