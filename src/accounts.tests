@@ -36,3 +36,35 @@ test "nobody joins under a name that mixes alphabets, or as the instructor" {
     }
   })
 }
+
+// Characters of each kind, including some from outside each alphabet's first block.
+table Kind | characters: Str {
+  latin    | "aZéŁßạꞵｉ"
+  greek    | "αΩςἀϐ"
+  cyrillic | "аЯёԁꙋ"
+  other    | "李אب7'-µ"
+}
+
+test "a new name is refused just when it mixes those three alphabets" {
+  with_server(() => {
+    (one, other, between) = (each(Kind.all), each(Kind.all), each("", " 李 "))
+    is_mixed = one != other and one is not :other and other is not :other
+    for first in one.characters.chars {
+      for last in other.characters.chars {
+        name = "{first}{between}{last}"
+        expect try_joining(name) == if is_mixed { "400 bad_name" } else { "200" }
+        expect send_login("/login", name).status() == if is_mixed { 401 } else { 200 }
+      }
+    }
+  })
+}
+
+test "the instructor's name is taken in any mix of capitals" (is_capital: [Bool; 10]) {
+  with_server(() => {
+    letters = List.filled_by(
+      10,
+      at => (if is_capital[at] { "INSTRUCTOR" } else { "instructor" })[at..at + 1],
+    )
+    expect try_joining(letters.join("")) == "409 taken"
+  })
+}
