@@ -20,6 +20,10 @@ Join, and put the token from the reply in `TOKEN`:
 
     curl 127.0.0.1:8080/join --json '{"name": "ann", "password": "a long password"}'
 
+A new name that has letters from more than one of the Latin, Greek and Cyrillic alphabets gets 400
+`bad_name`, and "instructor", in any mix of capitals, gets 409 `taken`. Other look-alikes, such as
+"b0b" beside "bob", get through, and accounts that are older than this rule keep their names.
+
 Look at the part and the machine, try a first step, and see the ranking:
 
     curl 127.0.0.1:8080/parts/today

@@ -1,4 +1,6 @@
 // Signing up, logging in and leaving.
+import error
+import unicode
 import server/account
 import server/http { Anyone, NoLimit, Request, Response, SignedIn }
 import server/members
@@ -20,7 +22,23 @@ pub fn add_routes(edit router: http.Router<Text>) {
 
 // server/members limits these two itself.
 fn join(_: Anyone<NoLimit>, request: Request) -> Response {
+  check_new_name(members.login_in(request, "name").name)
   members.sign_up_by_name(request, database)
+}
+
+// Many of their letters look the same.
+const alike_alphabets: List<unicode.Script> = [:latin, :greek, :cyrillic]
+
+// Refuses the names that most easily pass for someone else's.
+fn check_new_name(name: Str) {
+  alphabets = name.chars.filter(unicode.is_letter).map(unicode.script)
+  if alike_alphabets.count(it => alphabets.has(it)) > 1 {
+    fail error.bad_request("a name can't mix Latin, Greek and Cyrillic letters", code: "bad_name")
+  }
+
+  if name.equals_no_case_ascii("instructor") {
+    fail error.conflict("that's already taken", code: "taken")
+  }
 }
 
 fn log_in(_: Anyone<NoLimit>, request: Request) -> Response {

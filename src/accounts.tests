@@ -1,7 +1,16 @@
 // Joining and leaving, on the real server.
 import json
-import server/scenarios { Reply, anonymous }
+import settings
+import zone { Zone }
+import server/rules
+import server/saved_state
+import server/scenarios { Reply, TestClient, anonymous, as_user, kill, start }
+import ./clients { attempt, todays_part }
 import ./main
+import ./part_routes
+import ./play_routes
+import ./publishing
+import ./solver
 
 with scenarios
 
@@ -66,5 +75,57 @@ test "the instructor's name is taken in any mix of capitals" (is_capital: [Bool;
       at => (if is_capital[at] { "INSTRUCTOR" } else { "instructor" })[at..at + 1],
     )
     expect try_joining(letters.join("")) == "409 taken"
+  })
+}
+
+// A server that lets anyone join under any name, as this one used to, and then play.
+fn earlier_main() {
+  with saved_state.Store = database.open(), settings.Given = settings.give(Zone.new_utc()) {
+    database.change(rules.no_caller(), publishing.prepare)
+    http.serve(
+      "127.0.0.1",
+      8090,
+      http.Config {},
+      it => members.identify_caller(it, database.members()),
+      http.coded_errors,
+      router => {
+        part_routes.add_routes(edit router)
+        play_routes.add_routes(edit router)
+        router.with(members.slow, group => {
+          group.write("POST /join", (_: Anyone<NoLimit>, request: Request) => {
+            members.sign_up_by_name(request, database)
+          })
+        })
+      },
+      store: database.upkeep(),
+    )
+  }
+}
+
+fn either_main() -> u8 {
+  if Env.get("BUILD") != "earlier" { return main.main() }
+  earlier_main() catch e { panic("the server failed: {e}") }
+  0
+}
+
+fn player(path: Str, name: Str) -> TestClient { as_user(name).with_login(send_login(path, name)) }
+
+test "an account that already has such a name can log in, and keeps its place" {
+  scenarios.run(either_main, settings: ["BUILD=earlier"], () => {
+    names = ["\u{430}nn", "instructor"]
+    steps = (solver.propose(todays_part()) else panic("it can be made")).steps
+    for name in names {
+      expect attempt(player("/join", name), steps).int_at("rank") == 1
+    }
+
+    ranking = anonymous().get("/parts/today/ranking").body
+
+    kill()
+    start(["BUILD=current"])
+    expect try_joining("b\u{43e}b") == "400 bad_name"
+    expect anonymous().get("/parts/today/ranking").body == ranking
+    for name in names {
+      expect player("/login", name).get("/parts/today/my-best").int_at("rank") == 1
+    }
   })
 }
