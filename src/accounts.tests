@@ -4,8 +4,8 @@ import settings
 import zone { Zone }
 import server/rules
 import server/saved_state
-import server/scenarios { Reply, TestClient, anonymous, as_user, kill, start }
-import ./clients { attempt, todays_part }
+import server/scenarios { Reply, TestClient, anonymous, as_user, kill, start, wait }
+import ./clients { attempt, sign_up, todays_part }
 import ./main
 import ./part_routes
 import ./play_routes
@@ -127,5 +127,23 @@ test "an account that already has such a name can log in, and keeps its place" {
     for name in names {
       expect player("/login", name).get("/parts/today/my-best").int_at("rank") == 1
     }
+  })
+}
+
+fn leave_with(leaver: TestClient, password: Str) -> Text {
+  outcome(leaver.call("DELETE", "/me", json.object().put("password", password).finish()))
+}
+
+test "leaving asks for the password once ten minutes have passed" {
+  with_server(() => {
+    (ann, bob) = (sign_up("ann"), sign_up("bob"))
+    expect outcome(bob.delete("/me")) == "204"
+
+    wait(11m)
+    refused = ann.delete("/me")
+    expect outcome(refused) == "403 password_needed"
+    expect refused.text_at("message").contains("send `password`")
+    expect leave_with(ann, "a bad guess") == "403 bad_password"
+    expect leave_with(ann, "ann password") == "204"
   })
 }
