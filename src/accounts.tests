@@ -4,7 +4,7 @@ import settings
 import zone { Zone }
 import server/rules
 import server/saved_state
-import server/scenarios { Reply, TestClient, anonymous, as_user, kill, start, wait }
+import server/scenarios { BodyType, Reply, TestClient, anonymous, as_user, kill, start, wait }
 import ./clients { attempt, sign_up, todays_part }
 import ./main
 import ./part_routes
@@ -145,5 +145,27 @@ test "leaving asks for the password once ten minutes have passed" {
     expect refused.text_at("message").contains("send `password`")
     expect leave_with(ann, "a bad guess") == "403 bad_password"
     expect leave_with(ann, "ann password") == "204"
+  })
+}
+
+// Each of these has no password in it.
+const bodies_without_password: List<(Text, BodyType)> = [
+  ("", :json),
+  ("\{}", :json),
+  (`{"password":null}`, :json),
+  (`{"name":"ann"}`, :json),
+  ("", :form),
+  ("name=ann", :form),
+]
+
+test "no password is never called a wrong one, or counted as a guess" {
+  with_server(() => {
+    (ann, (body, body_type)) = (sign_up("ann"), bodies_without_password[each(0..6)])
+    wait(each(601s, 29 * 24h))
+    for _ in 0..20 {
+      expect outcome(ann.call("DELETE", "/me", body, body_type)) == "403 password_needed"
+    }
+
+    expect leave_with(ann.with_timeout(5s), "ann password") == "204"
   })
 }
