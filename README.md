@@ -71,6 +71,9 @@ best solution of the day is the one that's ranked.
 `:day` is `today` or a date such as 2027-03-01. A list takes `limit`, up to 200, and `from`, which
 is the `next` of the page before.
 
+From ten minutes after logging in, `DELETE /me` needs your password, as `{"password": "…"}`. Without
+one it gets 403 `password_needed`, and with a wrong one 403 `bad_password`.
+
 A place's `steps` is the solution that earned it, which you can send as it is to `swings.svg`, or as
 a practice attempt. It's null while the ranking is open, so that nobody can copy it in.
 

@@ -52,5 +52,14 @@ fn log_out(caller: SignedIn<Text>, request: Request) -> Response {
 // Ten minutes after logging in, a member has to send their password to do this.
 fn leave(caller: SignedIn<Text>, request: Request) -> Response {
   password = account.password_if_sent(request)
-  members.delete_account(request, caller, password, database, password_grace: 600s)
+  members.delete_account(request, caller, password, database, password_grace: 600s) catch e {
+    if password is none and e.client_code() == "bad_password" {
+      fail error.forbidden(
+        "it's over ten minutes since you logged in, so send `password` too",
+        code: "password_needed",
+      )
+    }
+
+    fail e
+  }
 }
