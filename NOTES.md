@@ -1,10 +1,7 @@
 # Notes
 
 ## Open questions
-- **Should a ranking show `steps` while it's still open?** The ticket gives each place its steps and
-  doesn't say from when, but rule 6 hides them until the ranking closes, or anyone could copy the
-  leader's and share first place. The ticket doesn't name that rule, and its cases are all on closed
-  days. So the rule is kept, and `steps` is null until the day is closed.
+None.
 
 ## Rules that must always hold
 1. I'm never given a part that can't be made: the service has checked a sequence for each one.

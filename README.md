@@ -20,6 +20,9 @@ Join, and put the token from the reply in `TOKEN`:
 
     curl 127.0.0.1:8080/join --json '{"name": "ann", "password": "a long password"}'
 
+A token ends 30 days after its login, however often it's used, and `POST /login` gives another. A
+forgotten password can't be reset.
+
 A new name that has letters from more than one of the Latin, Greek and Cyrillic alphabets gets 400
 `bad_name`, and "instructor", in any mix of capitals, gets 409 `taken`. Other look-alikes, such as
 "b0b" beside "bob", get through, and accounts that are older than this rule keep their names.

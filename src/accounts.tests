@@ -169,3 +169,16 @@ test "no password is never called a wrong one, or counted as a guess" {
     expect leave_with(ann.with_timeout(5s), "ann password") == "204"
   })
 }
+
+test "a token ends 30 days after its login, even with daily use" {
+  with_server(() => {
+    ann = sign_up("ann")
+    for _ in 0..30 {
+      wait(24h - 1m)
+      expect ann.get("/parts/today/my-best").status() == 404
+    }
+
+    wait(1h)
+    expect ann.get("/parts/today/my-best").status() == 401
+  })
+}
