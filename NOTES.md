@@ -45,8 +45,8 @@ None.
   other days. At most a quarter of the orders of those bends can work.
 - A day that has had a ranked solution has still begun after its players have left.
 - The health check goes by a trial save every 30 seconds too, so it fails even if nobody is playing.
-  A trial that has taken 25 seconds counts as failing. After a failure it gives 503 for at least a
-  minute.
+  A trial that has taken 25 seconds counts as failing. Once it has seen a save fail, it gives 503
+  for at least a minute.
 - An empty `INSTRUCTOR_KEY` counts as not set, and spaces at its ends aren't part of it.
 - If a day's booking is still being saved at its morning, requests for parts wait until it has been.
 - A `:day` under /schedule that's neither `today` nor a date gets 404.

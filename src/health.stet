@@ -48,9 +48,8 @@ pub fn add_routes(edit router: http.Router<Text>) {
 // busy is left to the next trial.
 pub fn notice(failure: error.Error) {
   is_full = failure.status == 507 and failure.cause is :full
-  if is_full or (failure.status >= 500 and failure.source is :store) {
-    Health.note_failure(Clock.monotonic())
-  }
+  is_from_disk = failure.source is :store or failure.cause is :missing | :denied
+  if is_full or (failure.status >= 500 and is_from_disk) { Health.note_failure(Clock.monotonic()) }
 }
 
 fn keep_trying() {

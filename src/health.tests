@@ -105,6 +105,15 @@ test "a monitor that asks once a minute sees even one save that fails" {
   })
 }
 
+test "the health check fails at once if a login finds that the data has gone" {
+  with_server(() => {
+    ann = sign_up("ann")
+    for name in ["state.0", "state.1"] { scenarios.remove_file("data/{name}") }
+    expect Save.login.send(ann) == 503
+    expect consistently(5m, () => health() == 503)
+  })
+}
+
 test "a disk that hangs fails the health check, and one that's only slow doesn't" {
   with_server(() => {
     (delay, status) = each((200ms, 200), (10m, 503))
