@@ -39,6 +39,8 @@ pub fn prepare(edit state: State, edit tx: Tx) {
 
     (opens, closes) = (morning(shop_zone, day), morning(shop_zone, day_after(day)))
     puzzle = puzzle_for(state, day, opens, closes)
+
+    // If this differs from a part that was just invented, then that one still differs from it.
     prove every earlier: Part {
       puzzle.part.is_same_as(earlier) == earlier.is_same_as(puzzle.part)
     } by {
