@@ -5,7 +5,7 @@ import zone { Zone }
 import server/rules
 import server/saved_state
 import server/scenarios { BodyType, Reply, TestClient, anonymous, as_user, kill, start, wait }
-import ./clients { attempt, sign_up, todays_part }
+import ./clients { attempt, outcome, sign_up, todays_part, with_server }
 import ./main
 import ./part_routes
 import ./play_routes
@@ -14,20 +14,9 @@ import ./solver
 
 with scenarios
 
-fn with_server(scene: fn()) { scenarios.run(main.main, scene) }
-
 fn send_login(path: Str, name: Str) -> Reply {
   anonymous()
     .post(path, json.object().put("name", name).put("password", "a long password").finish())
-}
-
-// The status, and any error's code.
-fn outcome(reply: Reply) -> Text {
-  if reply.status() < 400 {
-    "{reply.status()}"
-  } else {
-    "{reply.status()} {reply.text_at("error")}"
-  }
 }
 
 fn try_joining(name: Str) -> Text { outcome(send_login("/join", name)) }

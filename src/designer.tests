@@ -1,5 +1,6 @@
 import ./machine { Punch }
-import ./sequence { Face, Score, SheetEnd }
+import ./samples { clear_steps }
+import ./sequence { Score }
 
 test "designs vary, can be made, and use every punch between them" {
   var rng = random.new(7), parts = Set<Text>(), punches = Set<Text>()
@@ -16,26 +17,15 @@ test "designs vary, can be made, and use every punch between them" {
   expect parts.size == 30 and punches.size == Punch.all.size
 }
 
-// The steps that the judge passes after each set of bends. The sheet's shape doesn't depend on how
-// those were made, so it's asked only once for a set.
+// Remembers `clear_steps` for each set of bends, since the sheet's shape doesn't depend on how
+// those were made.
 type Choices { part: Part, known: Map<List<Int>, List<Step>> = Map() }
 
 fn Choices.after(edit self, start: [Step]) -> List<Step> {
   made = start.map(it => Int(it.bend)).sorted()
   if @known.get(made) is some(steps) { return steps }
 
-  var steps = List<Step>()
-  for bend in 1..=@part.bends.size {
-    for up in Face.all {
-      for into_machine in SheetEnd.all {
-        for punch in Punch.all {
-          step = Step { bend, up, into_machine, punch }
-          if judge.find_fault(@part, start, step) is none { steps.push(step) }
-        }
-      }
-    }
-  }
-
+  steps = clear_steps(@part, start)
   @known[made] = steps
   steps
 }

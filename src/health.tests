@@ -1,26 +1,18 @@
-// `GET /healthz`, on the real server. Each test begins on Monday 2027-03-01, just after 09:00 UTC.
+// `GET /healthz`, on the real server.
 import server/scenarios {
   DiskFault, TestClient, anonymous, consistently, main_host, set_disk_fault, wait,
 }
-import ./clients { attempt, instructor_key, sign_up, the_instructor, wait_until }
-import ./main
-import ./samples { step }
+import ./clients {
+  angle, attempt, book_tray, put_part, sign_up, tray_steps, wait_until, with_server,
+}
 
 with scenarios
 
-fn with_server(scene: fn()) {
-  scenarios.run(main.main, settings: ["INSTRUCTOR_KEY={instructor_key}"], scene)
-}
-
 fn health() -> Int { anonymous().get("/healthz").status() }
-
-const tray = `{"flanges":[40,200,40],"bends":[90,90],"title":"Tray"}`
-const angle = `{"flanges":[30,400],"bends":[90],"title":"Angle"}`
-const tray_steps = [step(1), step(2, :top, :end)]
 
 test "the health check fails while the disk is full, and recovers by itself" {
   with_server(() => {
-    expect the_instructor().put("/schedule/2027-03-02", tray).status() == 200
+    book_tray()
     ann = sign_up("ann")
     wait_until("03-02T07:00:00")
     set_disk_fault(:full)
@@ -41,11 +33,11 @@ test "the health check fails while the disk is full, and recovers by itself" {
 
 test "ordinary refusals don't fail the health check" {
   with_server(() => {
-    (ann, too_big) = (sign_up("ann"), `{"flanges":[400,400],"bends":[90],"title":"Big"}`)
+    ann = sign_up("ann")
     expect anonymous().post("/login", "name=ann&password=a+bad+guess", :form).status() == 401
     expect anonymous().post("/join", "name=ann&password=ann+password", :form).status() == 409
     expect ann.post("/parts/today/attempts", `{"steps":[]}`).status() == 400
-    expect the_instructor().put("/schedule/2027-03-02", too_big).status() == 422
+    expect put_part("03-02", "400,400 / 90").status() == 422
     expect health() == 200
     wait(1m)
     expect health() == 200
@@ -62,7 +54,7 @@ fn Save.send(self, ann: TestClient) -> Int? {
     :solution => attempt(ann, tray_steps)
     :join => anonymous().post("/join", "name=bo&password=bo+password", :form)
     :login => anonymous().post("/login", "name=ann&password=ann+password", :form)
-    :booking => the_instructor().put("/schedule/2027-03-09", angle)
+    :booking => put_part("03-09", angle)
   }
 
   if reply.end is :status(status) { status } else { none }
@@ -70,7 +62,7 @@ fn Save.send(self, ann: TestClient) -> Int? {
 
 // Returns Ann, on a day whose part is the tray.
 fn get_ready_for(save: Save) -> TestClient {
-  expect the_instructor().put("/schedule/2027-03-02", tray).status() == 200
+  book_tray()
   wait_until(if save is :new_day { "03-03T05:59:59" } else { "03-02T07:10:00" })
   sign_up("ann")
 }

@@ -12,22 +12,15 @@ import server/verbs { Verbs }
 import server/scenarios {
   Reply, TestClient, anonymous, as_user, day, kill, move_clock, power_loss, start, wait,
 }
-import ./clients { attempt, instructor_key, sign_up, the_instructor, todays_part }
+import ./clients {
+  attempt, book_tray, log_in, put_part, sign_up, the_instructor, todays_part, tray, with_server,
+}
 import ./designer { Design }
 import ./part { Angle, Length, Part }
 import ./puzzle { Puzzle }
-import ./samples { all_solutions, step, zed }
+import ./samples { all_solutions, march, step, zed }
 import ./sequence { Attempt, Step }
 import ./solver
-
-fn with_server(scenario: fn()) {
-  scenarios.run(main, settings: ["INSTRUCTOR_KEY={instructor_key}"], scenario)
-}
-
-fn log_in(name: Str) -> TestClient {
-  as_user(name)
-    .with_login(anonymous().post("/login", "name={name}&password={name}+password", :form))
-}
 
 fn best_steps() -> List<Step> {
   (solver.propose(todays_part()) else panic("it can be made")).steps
@@ -384,11 +377,9 @@ test "a player who leaves while sending a solution takes only their own entries"
 fn set_up_player(name: Str) -> Customer {
   (player, spare) = (sign_up(name), log_in(name))
   expect attempt(player, best_steps()).status() == 200
-  booking =
-    `{"flanges":[40,200,40],"bends":[90,90],"title":"Cable tray","lesson":"Mind the frame."}`
-  expect the_instructor().put("/schedule/2027-03-02", booking).status() == 200
+  book_tray()
   expect the_instructor().delete("/schedule/2027-03-02").status() == 204
-  expect the_instructor().put("/schedule/2027-03-02", booking).status() == 200
+  expect put_part("03-02", tray, "Cable tray", "Mind the frame.").status() == 200
   expect the_instructor().post("/checks", json.encode(zed())).status() == 200
   Customer {
     people: [player],
@@ -519,9 +510,8 @@ fn compare_wednesdays(one: Design, other: Design, later: Duration) {
 }
 
 fn plant_wednesday(foreman: TestClient, design: Design) -> Reply {
-  wednesday = Date.of(2027, 3, 3) else panic("that's a date")
   Design { part, solution } = design
-  sent = Planted { day: wednesday, flanges: part.flanges, bends: part.bends, solution }
+  sent = Planted { day: march(3), flanges: part.flanges, bends: part.bends, solution }
   reply = foreman.post("/planted", json.encode(sent))
   expect reply.status() == 204
   reply

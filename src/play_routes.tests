@@ -1,17 +1,11 @@
-// The steps that a ranking shows, on the real server. Each test begins on Monday 2027-03-01, just
-// after 09:00 UTC.
+// The steps that a ranking shows, on the real server.
 import tasks
 import server/scenarios { Reply, TestClient, anonymous, day, kill, move_clock, start, wait }
-import ./clients { instructor_key, sign_up, the_instructor, todays_part, wait_until }
-import ./main
+import ./clients { book_tray, sign_up, the_instructor, todays_part, wait_until, with_server }
 import ./samples { step }
 import ./solver
 
 with scenarios
-
-fn with_server(scene: fn()) {
-  scenarios.run(main.main, settings: ["INSTRUCTOR_KEY={instructor_key}"], scene)
-}
 
 // Four ways to make the tray. Each has one flip, and the last two have a tool change.
 const way_a: List<Step> = [step(1, :top, :start, :straight), step(2, :top, :end, :straight)]
@@ -23,8 +17,7 @@ data Players { ann: TestClient, bob: TestClient, cat: TestClient, dan: TestClien
 
 // Books the tray for 03-02, and has four players try it that morning.
 fn play_tray() -> Players {
-  booking = `{"flanges":[40,200,40],"bends":[90,90],"title":"Cable tray"}`
-  expect the_instructor().put("/schedule/2027-03-02", booking).status() == 200
+  book_tray()
   wait_until("03-02T07:00:00")
 
   (ann, bob, cat, dan) = (sign_up("ann"), sign_up("bob"), sign_up("cat"), sign_up("dan"))

@@ -1,6 +1,6 @@
 import tzdata
 import ./designer { Design }
-import ./samples { deep_channel, step, zed_booking }
+import ./samples { deep_channel, march, step, zed_booking }
 import ./sequence { Step }
 import ./booking { Booking }
 
@@ -33,7 +33,7 @@ test "every hour of a year is in its day" {
 fn saved_channels(solution: [Step], is_closed: Bool) -> State {
   var state = State {}
   for number in 1..=3 {
-    day = Date.of(2027, 3, number) else panic("that's a date")
+    day = march(number)
     design = Design {
       part: deep_channel(),
       solution: if number == 2 { solution } else { best_channel() },
@@ -74,8 +74,6 @@ test "a saved booking is accepted only if its solution still makes it" {
 
   expect check_saved_parts(state) fails error.Error { .. }
 }
-
-fn march(number: Int) -> Date { Date.of(2027, 3, number) else panic("that's a date") }
 
 test "booked days get their puzzles a day ahead, or closed if they were missed"
     with settings.Given = settings.give(berlin()) {

@@ -2,14 +2,15 @@ import server/saved_state
 import ./designer { Design }
 import ./machine { Punch }
 import ./puzzle { Puzzle }
-import ./samples { step }
+import ./samples { march, step }
 import ./part { Part }
 import ./sequence { SheetEnd }
 
 type Player = ann | bo | cy | di
+type DayInMarch = Int where 1 <= it <= 2
 
 // Any facings and punches make the part, so only stopping early keeps a try from counting.
-data Try { player: Player, is_second_day: Bool, stops_early: Bool, setups: [(SheetEnd, Punch); 3] }
+data Try { player: Player, day: DayInMarch, stops_early: Bool, setups: [(SheetEnd, Punch); 3] }
 
 fn shallow_part() -> Part { Part { flanges: [30, 30, 30, 30], bends: [5, 5, 5] } }
 
@@ -28,20 +29,16 @@ fn Try.cost(self) -> Int {
   })
 }
 
-fn date(is_second_day: Bool) -> Date {
-  Date.of(2027, 3, if is_second_day { 2 } else { 1 }) else panic("that's a date")
-}
-
 // Two open days, once the tries have been sent in order.
 fn state_after(tries: [Try]) -> State {
   var state = State {}
   design = Design { part: shallow_part(), solution: [step(1), step(2), step(3)] }
-  for day in [date(false), date(true)] {
+  for day in [march(1), march(2)] {
     state.puzzles.insert(day, Puzzle(design, day.start_of_day(), day.start_of_day() + 24h))
   }
 
   for sent in tries {
-    day = date(sent.is_second_day)
+    day = march(sent.day)
     _ = submit(
       edit state,
       saved_state.fake_tx(sent.player.name, day.start_of_day()),
@@ -55,20 +52,20 @@ fn state_after(tries: [Try]) -> State {
 
 test "ranks agree with comparing every player's tries" (tries: List<Try>) {
   state = state_after(tries)
-  for is_second_day in [false, true] {
-    counted = tries.filter(it => it.is_second_day == is_second_day and not it.stops_early)
+  for number in [1, 2] {
+    counted = tries.filter(it => it.day == number and not it.stops_early)
     bests = Player.all.filter_map(player => {
       (try counted.filter(it => it.player == player).map(it => it.cost()).min(), player.name)
     })
 
     expected = bests.map(((cost, name)) => "{1 + bests.count(it => it.0 < cost)} {cost} {name}")
-    shown = places(state, date(is_second_day), Page {}).items
+    shown = places(state, march(number), Page {}).items
     expect shown.map(it => it.rank).is_sorted()
     expect shown
         .map(it => "{it.rank} {10 * it.score.flips + it.score.tool_changes} {it.player_id}")
         .sorted()
       == expected.sorted()
-    expect player_count(state, date(is_second_day)) == bests.size
+    expect player_count(state, march(number)) == bests.size
   }
 }
 
@@ -78,15 +75,15 @@ fn close(edit state: State, day: Date) {
 
 test "closing a day adds each player's earliest best try to their place" (tries: List<Try>) {
   var state = state_after(tries)
-  is_second_day = each(false, true)
-  (day, other_day) = (date(is_second_day), date(not is_second_day))
+  number = each(1, 2)
+  (day, other_day) = (march(number), march(3 - number))
   open = places(state, day, Page {}).items
   expect open.all(it => it.steps is none)
 
   close(edit state, day)
   expected = open.map(place => {
     own = tries.filter(it => {
-      it.player.name == place.player_id and it.is_second_day == is_second_day and not it.stops_early
+      it.player.name == place.player_id and it.day == number and not it.stops_early
     })
 
     Place { ..place, steps: own.sorted_by(it => it.cost())[0].steps() }
@@ -98,7 +95,7 @@ test "closing a day adds each player's earliest best try to their place" (tries:
 
 // The store ends a page early if its items take too much memory.
 test "the largest page is still full when every place has eight steps" {
-  (day, steps) = (date(false), List.filled_by(8, i => step(i + 1)))
+  (day, steps) = (march(1), List.filled_by(8, i => step(i + 1)))
   part = Part { flanges: List.filled(9, 20), bends: List.filled(8, 1) }
   puzzle = Puzzle(Design { part, solution: steps }, day.start_of_day(), day.start_of_day() + 24h)
   var state = State {}

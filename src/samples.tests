@@ -1,9 +1,12 @@
-// Parts and steps that several modules' tests share.
+// Days, parts and steps that several modules' tests share.
+import time { Date }
 import ./booking { Booking }
 import ./judge
 import ./machine { Punch }
 import ./part { Part }
 import ./sequence { BendNumber, Face, SheetEnd, Step }
+
+pub fn march(number: Int) -> Date { Date.of(2027, 3, number) else panic("that's a date") }
 
 pub fn step(
   bend: BendNumber,

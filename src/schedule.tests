@@ -1,8 +1,6 @@
 import ./designer { Design }
 import ./puzzle { Puzzle }
-import ./samples { step, zed }
-
-fn march(number: Int) -> Date { Date.of(2027, 3, number) else panic("that's a date") }
+import ./samples { march, step, zed }
 
 test "an invented part is only compared with a booking once its day has begun" {
   var state = State {}

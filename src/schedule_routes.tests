@@ -1,62 +1,31 @@
-// The instructor's routes, on the real server. Each test begins on Monday 2027-03-01, just after
-// 09:00 UTC.
+// The instructor's routes, on the real server.
 import tasks
 import server/scenarios {
   Reply, TestClient, anonymous, checkpoint, day, kill, move_clock, run_command, start, wait,
 }
 import server/two_worlds
-import ./clients { attempt, instructor_key, sign_up, the_instructor, todays_part, wait_until }
+import ./clients {
+  angle, attempt, book_tray, booked_days, fields, instructor_key, outcome, put_part, schedule_path,
+  sign_up, the_instructor, todays_part, tray, tray_steps, wait_until, with_server,
+}
 import ./judge
 import ./main
 import ./reader
-import ./samples { step }
+import ./samples { march, step }
 import ./sequence { Attempt }
 
 with scenarios
-
-fn with_server(scene: fn()) {
-  scenarios.run(main.main, settings: ["INSTRUCTOR_KEY={instructor_key}"], scene)
-}
-
-// The members of a JSON object, for a part that's written as "40,200,40 / 90,90".
-fn fields(written: Str) -> Text {
-  (flanges, bends) = written.cut('/')
-  "\"flanges\":[{flanges}],\"bends\":[{bends else ""}]"
-}
 
 fn part_of(written: Str) -> Part { json.decode<Part>("\{{fields(written)}}") }
 
 fn ask_check(written: Str) -> Reply { the_instructor().post("/checks", "\{{fields(written)}}") }
 
-// `date` is a day of 2027, such as "03-02", or else a word.
-fn schedule_path(date: Str) -> Text {
-  if date.has('-') { "/schedule/2027-{date}" } else { "/schedule/{date}" }
-}
-
-fn put_part(date: Str, written: Str, title: Str = "A part", lesson: Str? = none) -> Reply {
-  extra = if lesson is some(text) { ",\"lesson\":{json.quote(text)}" } else { "" }
-  body = "\{{fields(written)},\"title\":{json.quote(title)}{extra}}"
-  the_instructor().put(schedule_path(date), body)
-}
-
 fn delete_part(date: Str) -> Reply { the_instructor().delete(schedule_path(date)) }
 
 fn draw_part(date: Str) -> Reply { the_instructor().get("{schedule_path(date)}/side-view.svg") }
 
-fn refusal(reply: Reply) -> Text { "{reply.status()} {reply.text_at("error")}" }
-
-// Each listed booking's day and title.
-fn booked_days() -> List<Text> {
-  listed = the_instructor().get("/schedule")
-  List.filled_by(listed.int_at("bookings.size"), i => {
-    "{listed.text_at("bookings.{i}.day").trim_prefix("2027-")} {listed.text_at("bookings.{i}.title")}"
-  })
-}
-
 fn steps_in(reply: Reply) -> List<Step> { json.decode<List<Step>>(reply.json_at("steps")) }
 
-const tray = "40,200,40 / 90,90"
-const angle = "30,400 / 90"
 const hook = "50,120,80,30 / 90,-90,120"
 const hat = "20,30,30,60,100,60,30,30,20 / 90,-90,90,-90,-90,90,-90,90"
 
@@ -105,7 +74,7 @@ test "a check of a part that can't be made gives a longest clear sequence" {
       expect reply.json_at("par") == "null" and reply.int_at("working_orders") == 0
       expect steps_in(reply).size == longest
       expect judge.verdict(part_of(written), steps_in(reply)) is :unfinished
-      expect refusal(put_part("03-05", written)) == "422 cannot_be_made"
+      expect outcome(put_part("03-05", written)) == "422 cannot_be_made"
     }
   })
 }
@@ -217,10 +186,10 @@ test "a day can be booked until it begins, and up to 90 days ahead" {
     // These refusals come before the one for a part that can't be made.
     for written in [angle, "400,400 / 90"] {
       for date in ["today", "03-01", "02-20"] {
-        expect refusal(put_part(date, written)) == "409 day_has_begun"
+        expect outcome(put_part(date, written)) == "409 day_has_begun"
       }
 
-      expect refusal(put_part("05-31", written)) == "422 too_far_ahead"
+      expect outcome(put_part("05-31", written)) == "422 too_far_ahead"
     }
 
     expect put_part(each("tomorrow", "02-30"), angle).status() == 404
@@ -251,7 +220,7 @@ test "a booked part opens, is played and ranked, and closes" {
     expect failure
       == `{"step":1,"reason":"collision","angle":0,"collisions":`
         + `[{"flange":2,"hits":"frame"},{"flange":3,"hits":"frame"}]}`
-    solved = attempt(ann, [step(1), step(2, :top, :end)])
+    solved = attempt(ann, tray_steps)
     expect solved.int_at("rank") == 1 and solved.json_at("score") == `{"flips":1,"tool_changes":0}`
 
     // As with any part, the solution comes out once the job has saved that the day is closed.
@@ -282,24 +251,24 @@ test "a booked day that the server misses appears closed, with an empty ranking"
 
 test "a day that's solved or closed has begun, even if the clock is set back" {
   with_server(() => {
-    expect put_part("03-02", tray).status() == 200
+    book_tray()
     wait_until("03-02T07:00:00")
     if each(true, false) {
-      expect attempt(sign_up("ann"), [step(1), step(2, :top, :end)]).int_at("rank") == 1
+      expect attempt(sign_up("ann"), tray_steps).int_at("rank") == 1
       move_clock(-2h)
     } else {
       wait(day)
       move_clock(-day * 2)
     }
 
-    expect refusal(put_part("03-02", angle)) == "409 day_has_begun" and booked_days() == []
+    expect outcome(put_part("03-02", angle)) == "409 day_has_begun" and booked_days() == []
     expect delete_part("03-02").status() == 409 and draw_part("03-02").status() == 409
   })
 }
 
 test "a day that's neither solved nor closed is waiting again if the clock is set back" {
   with_server(() => {
-    expect put_part("03-02", tray, "Cable tray").status() == 200
+    book_tray()
     wait_until("03-02T07:00:00")
     expect todays_part() == part_of(tray)
 
@@ -313,7 +282,7 @@ test "a booked day has the hours that an invented one would, when SHOP_ZONE chan
   with_server(() => {
     expect put_part("03-05", hook).status() == 200
     start(["SHOP_ZONE=America/Chicago"])
-    expect put_part("03-02", tray).status() == 200
+    book_tray()
 
     wait_until("03-02T06:00:00")
     expect todays_part() == part_of(tray)
@@ -337,7 +306,7 @@ test "the key is never saved or logged" {
 }
 
 fn is_refused_for(reply: Reply, date: Str) -> Bool {
-  refusal(reply) == "409 same_part" and reply.text_at("message").contains("2027-{date}")
+  outcome(reply) == "409 same_part" and reply.text_at("message").contains("2027-{date}")
 }
 
 fn written_form(part: Part) -> Text {
@@ -347,7 +316,7 @@ fn written_form(part: Part) -> Text {
 test "the same part can't be booked twice, and bookings survive a crash" {
   with_server(() => {
     expect put_part("05-30", angle, "Angle").status() == 200
-    expect put_part("03-02", tray, "Cable tray").status() == 200
+    book_tray()
     expect put_part("03-04", hook).status() == 200
     expect put_part("03-04", hook, "Hook").status() == 200
     for same in [
@@ -360,7 +329,7 @@ test "the same part can't be booked twice, and bookings survive a crash" {
     }
 
     expect is_refused_for(put_part("03-05", written_form(todays_part())), "03-01")
-    expect refusal(put_part("05-31", hook)) == "422 too_far_ahead"
+    expect outcome(put_part("05-31", hook)) == "422 too_far_ahead"
 
     if each(true, false) { kill() } else { scenarios.power_loss() }
     start([])
@@ -438,10 +407,10 @@ test "a withdrawn day gets an invented part on time, and its part can be booked 
 
 test "a day that was solved has still begun after its players leave" {
   with_server(() => {
-    expect put_part("03-02", tray).status() == 200
+    book_tray()
     wait_until("03-02T07:00:00")
     ann = sign_up("ann")
-    expect attempt(ann, [step(1), step(2, :top, :end)]).int_at("rank") == 1
+    expect attempt(ann, tray_steps).int_at("rank") == 1
     expect ann.delete("/me").status() == 204
     wait(1m)
     expect anonymous().get("/parts/today/ranking").int_at("players") == 0
@@ -469,7 +438,7 @@ fn View.shown_to(self, player: TestClient) -> Text {
 test "a change that's still being saved at six doesn't show one part and then another" {
   with_server(() => {
     (ann, withdraws, view) = (sign_up("ann"), each(false, true), each(View.all))
-    expect put_part("03-02", tray).status() == 200
+    book_tray()
     wait_until("03-02T05:59:59")
     yesterdays = view.shown_to(ann)
 
@@ -494,7 +463,7 @@ test "a change that's still being saved at six doesn't show one part and then an
 
 // Has a player try the day's part, and ask for all that there is about it.
 fn pry(edit worlds: two_worlds.Worlds, player: TestClient, date: Str) {
-  steps = [step(1), step(2, :top, :end)]
+  steps = tray_steps
   for name in ["today", "2027-{date}"] {
     _ = attempt(player, steps, name)
     _ = player.post("/parts/{name}/swings.svg", json.encode(Attempt { steps }))
@@ -586,7 +555,7 @@ const sample_parts: List<(Text, Text)> = [
 ]
 
 fn date_of(number: Int) -> Text {
-  date = time.Date.of(2027, 3, 1)?.plus_days(number) else panic("that's a date")
+  date = march(1).plus_days(number) else panic("that's a date")
   "{date.month.zero_pad(2)}-{date.day.zero_pad(2)}"
 }
 
