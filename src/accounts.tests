@@ -1,16 +1,15 @@
-// Joining and leaving, on the real server.
+// Joining and leaving, on the real server. play_routes.tests has what leaving does to a ranking.
 import json
 import settings
 import zone { Zone }
 import server/rules
 import server/saved_state
 import server/scenarios { BodyType, Reply, TestClient, anonymous, as_user, kill, start, wait }
-import ./clients { attempt, outcome, sign_up, todays_part, with_server }
+import ./clients { attempt, best_steps, outcome, sign_up, with_server }
 import ./main
 import ./part_routes
 import ./play_routes
 import ./publishing
-import ./solver
 
 with scenarios
 
@@ -102,7 +101,7 @@ fn player(path: Str, name: Str) -> TestClient { as_user(name).with_login(send_lo
 test "an account that already has such a name can log in, and keeps its place" {
   scenarios.run(either_main, settings: ["BUILD=earlier"], () => {
     names = ["\u{430}nn", "instructor"]
-    steps = (solver.propose(todays_part()) else panic("it can be made")).steps
+    steps = best_steps()
     for name in names {
       expect attempt(player("/join", name), steps).int_at("rank") == 1
     }

@@ -5,8 +5,9 @@ import time
 import server/scenarios { Reply, TestClient, anonymous, as_user, wait }
 import ./main
 import ./part { Part }
-import ./samples { step }
+import ./samples { all_solutions, step }
 import ./sequence { Attempt, Step }
+import ./solver
 
 pub const instructor_key = "brake-press-key-1"
 
@@ -81,3 +82,10 @@ pub fn booked_days() -> List<Text> {
 
 // Makes the tray Tuesday's part.
 pub fn book_tray() { expect put_part("03-02", tray, "Cable tray").status() == 200 }
+
+pub fn best_steps() -> List<Step> {
+  (solver.propose(todays_part()) else panic("it can be made")).steps
+}
+
+// The solutions of today's part that begin as the best one does. Finding the rest would be slow.
+pub fn some_solutions() -> List<List<Step>> { all_solutions(todays_part(), best_steps()[..1]) }

@@ -1,11 +1,258 @@
-// The steps that a ranking shows, on the real server.
+// Attempts and rankings, on the real server. These come first, and then the steps that a ranking
+// shows once it's closed.
 import tasks
-import server/scenarios { Reply, TestClient, anonymous, day, kill, move_clock, start, wait }
-import ./clients { book_tray, sign_up, the_instructor, todays_part, wait_until, with_server }
+import server/scenarios {
+  Reply, TestClient, anonymous, day, kill, move_clock, power_loss, start, wait,
+}
+import ./clients {
+  best_steps, book_tray, sign_up, some_solutions, the_instructor, todays_part, wait_until,
+  with_server,
+}
 import ./samples { step }
-import ./solver
 
 with scenarios
+
+// Solutions of today's part, one for each score, from best to worst.
+fn graded_solutions() -> List<List<Step>> {
+  var solutions = some_solutions().sorted_by(steps => sequence.score(steps))
+  solutions.dedup_by(steps => sequence.score(steps))
+  solutions
+}
+
+// A long simulation draws other parts, and some of those have solutions of only one score. This
+// lets days pass until there's one with three.
+fn wait_for_three_grades() -> List<List<Step>> {
+  loop {
+    graded = graded_solutions()
+    if graded.size >= 3 { return graded }
+    wait(day)
+  }
+}
+
+test "a sequence is formed, unfinished or failed" {
+  with_server(() => {
+    (ann, steps) = (sign_up("ann"), best_steps())
+    formed = clients.attempt(ann, steps)
+    expect formed.text_at("outcome") == "formed" and formed.json_at("failure") == "null"
+    expect formed.json_at("score") == anonymous().get("/parts/today").json_at("par")
+    expect clients.attempt(ann, steps[..2]).text_at("outcome") == "unfinished"
+
+    repeated = clients.attempt(ann, [steps[0], steps[0]])
+    expect repeated.text_at("outcome") == "failed" and repeated.int_at("failure.step") == 2
+    expect repeated.text_at("failure.reason") == "already_bent"
+  })
+}
+
+test "an attempt needs a player, a published part and well-formed steps" {
+  with_server(() => {
+    (ann, steps) = (sign_up("ann"), best_steps())
+    expect clients.attempt(anonymous(), steps).status() == 401
+    expect clients.attempt(ann, steps, "2027-03-02").status() == 404
+
+    good = `{"bend":1,"up":"top","into_machine":"start","punch":"acute"}`
+    too_many = List.filled(9, good).join(",")
+    for sent in ["", too_many, good.replace("1", "0"), good.replace("acute", "hammer")] {
+      expect ann.post("/parts/today/attempts", "\{\"steps\":[{sent}]}").status() == 400
+    }
+  })
+}
+
+test "a failed attempt saves nothing, even with an idempotency key" {
+  with_server(() => {
+    (ann, before) = (sign_up("ann"), scenarios.stored_rows().size)
+    keyed = ann.with_header("idempotency-key", "a key")
+    expect clients.attempt(keyed, [step(8)]).text_at("outcome") == "failed"
+    expect scenarios.stored_rows().size == before
+  })
+}
+
+test "a player's best solution is kept, and my-best shows it only to them" {
+  with_server(() => {
+    (ann, bo, graded) = (sign_up("ann"), sign_up("bo"), graded_solutions())
+    expect clients.attempt(ann, graded[0][..3]).json_at("is_new_best") == "false"
+    expect ann.get("/parts/today/my-best").status() == 404
+
+    for (grade, is_new_best) in [(1, true), (2, false), (0, true), (0, false), (1, false)] {
+      expect clients.attempt(ann, graded[grade]).json_at("is_new_best") == "{is_new_best}"
+    }
+
+    expect ann.get("/parts/today/my-best").json_at("steps") == json.encode(graded[0])
+    expect bo.get("/parts/today/my-best").status() == 404
+  })
+}
+
+test "a closed part is judged but not ranked, even if the clock is set back" {
+  with_server(() => {
+    (ann, steps) = (sign_up("ann"), best_steps())
+    wait(day)
+    move_clock(each(0s, -day))
+    late = clients.attempt(ann, steps, "2027-03-01")
+    expect late.text_at("outcome") == "formed" and late.json_at("is_new_best") == "false"
+    expect ann.get("/parts/2027-03-01/my-best").status() == 404
+  })
+}
+
+test "of solutions that a player sends at once, the best is kept" {
+  with_server(() => {
+    (graded, ann) = (wait_for_three_grades(), sign_up("ann"))
+    statuses =
+      simulate(only: [], () => tasks.map_index(3, i => clients.attempt(ann, graded[i]).status()))
+    expect statuses == [200, 200, 200]
+    expect ann.get("/parts/today/my-best").json_at("steps") == json.encode(graded[0])
+  })
+}
+
+test "whatever fails, an acknowledged solution is kept and the part is the same" {
+  with_server(() => {
+    (players, part, steps) = ([sign_up("ann"), sign_up("bo")], todays_part(), best_steps())
+    replies = simulate(() => tasks.map_index(2, i => clients.attempt(players[i], steps)))
+
+    expect todays_part() == part
+    for i, reply in replies {
+      if reply.end is not :status(200) { expect clients.attempt(players[i], steps).status() == 200 }
+      expect players[i].get("/parts/today/my-best").json_at("steps") == json.encode(steps)
+    }
+  })
+}
+
+fn places(reply: Reply) -> List<(Int, Text)> {
+  List.filled_by(reply.int_at("places.size"), i => {
+    (reply.int_at("places.{i}.rank"), reply.text_at("places.{i}.player"))
+  })
+}
+
+test "equal counts share a rank, across pages too" {
+  with_server(() => {
+    graded = graded_solutions()
+    for (name, grade, rank) in [("ann", 1, 1), ("bo", 0, 1), ("cy", 1, 2), ("di", 2, 4)] {
+      expect clients.attempt(sign_up(name), graded[grade]).int_at("rank") == rank
+      wait(1s)
+    }
+
+    first = anonymous().get("/parts/today/ranking?limit=2")
+    expect places(first) == [(1, "bo"), (2, "ann")] and first.int_at("players") == 4
+    expect not first.contains("punch")
+
+    rest = anonymous().get("/parts/today/ranking?from={first.text_at("next")}")
+    expect places(rest) == [(2, "cy"), (4, "di")]
+
+    wait(day)
+    expect anonymous().get("/parts/today/ranking").int_at("players") == 0
+    expect anonymous().get("/parts/2027-03-01/ranking").int_at("players") == 4
+  })
+}
+
+type Apprentice = ann | bo | cy | di
+type Grade = Int where 0 <= it <= 2
+type Event = sends(Apprentice, Grade) | stops_short(Apprentice) | rejoins(Apprentice) | power_fails
+type Events = List<Event> where it.size <= 16
+type PageLimit = Int where 1 <= it <= 4
+
+// `bests` has the grade of each ranked player's best solution, in the order that those were sent.
+fn expected_rank(bests: [(Apprentice, Grade)], who: Apprentice) -> Int? {
+  (_, grade) = try bests.first_where(it => it.0 == who)
+  1 + bests.count(it => it.1 < grade)
+}
+
+// Each place, as its rank, player, score and steps, from every page of a day's ranking.
+fn whole_ranking(date: Str, limit: PageLimit) -> List<Text> {
+  var shown = List<Text>(), from = ""
+  loop {
+    page = anonymous().get("/parts/{date}/ranking?limit={limit}&from={from}")
+    for i, (rank, player) in places(page) {
+      (score, steps) = (page.json_at("places.{i}.score"), page.json_at("places.{i}.steps"))
+      shown.push("{rank} {player} {score} {steps}")
+    }
+
+    if page.json_at("next") == "null" {
+      expect page.int_at("players") == shown.size
+      return shown
+    }
+
+    expect page.int_at("places.size") == limit
+    from = page.text_at("next")
+  }
+}
+
+test "every route agrees with a plain list of who sent what" (events: Events, limit: PageLimit) {
+  set_time_limit(5m)
+  with_server(() => {
+    graded = wait_for_three_grades()
+    var players = Apprentice.all.map(it => sign_up(it.name)), bests = List<(Apprentice, Grade)>()
+    for event in events {
+      match event {
+        :sends(who, grade) => {
+          is_new_best = not bests.any(it => it.0 == who and it.1 <= grade)
+          if is_new_best { bests = bests.filter(it => it.0 != who) + [(who, grade)] }
+          reply = clients.attempt(players[Int(who)], graded[grade])
+          expect reply.json_at("is_new_best") == "{is_new_best}"
+          expect reply.int_at("rank") == expected_rank(bests, who)
+        }
+        :stops_short(who) => {
+          reply = clients.attempt(players[Int(who)], graded[0][..1])
+          expect reply.json_at("rank").to_int() == expected_rank(bests, who)
+        }
+        :rejoins(who) => {
+          expect players[Int(who)].delete("/me").status() == 204
+          players[Int(who)] = sign_up(who.name)
+          bests.retain(it => it.0 != who)
+        }
+        :power_fails => {
+          power_loss()
+          start([])
+        }
+      }
+
+      wait(1s)
+    }
+
+    var while_open = List<Text>(), once_closed = List<Text>()
+    for (who, grade) in bests.sorted_by(it => it.1) {
+      rank = expected_rank(bests, who) else panic("they're in the list")
+      place = "{rank} {who.name} {json.encode(sequence.score(graded[grade]))}"
+      while_open.push("{place} null")
+      once_closed.push("{place} {json.encode(graded[grade])}")
+      best = players[Int(who)].get("/parts/today/my-best")
+      expect best.int_at("rank") == rank and best.json_at("steps") == json.encode(graded[grade])
+    }
+
+    expect whole_ranking("today", limit) == while_open
+
+    date = anonymous().get("/parts/today").text_at("day")
+    wait(day)
+    expect whole_ranking(date, limit) == once_closed
+  })
+}
+
+test "a player who leaves is taken off the ranking" {
+  with_server(() => {
+    (ann, bo, graded) = (sign_up("ann"), sign_up("bo"), graded_solutions())
+    _ = (clients.attempt(ann, graded[0]), clients.attempt(bo, graded[1]))
+    expect bo.get("/parts/today/my-best").int_at("rank") == 2
+
+    expect ann.delete("/me").status() == 204
+    wait(1m)
+    expect places(anonymous().get("/parts/today/ranking")) == [(1, "bo")]
+  })
+}
+
+test "a player who leaves while sending a solution takes only their own entries" {
+  with_server(() => {
+    (graded, ann, bo) = (wait_for_three_grades(), sign_up("ann"), sign_up("bo"))
+    _ = (clients.attempt(ann, graded[1]), clients.attempt(bo, graded[1]))
+    statuses = simulate(only: [], () => tasks.map_index(3, i => match i {
+      0 => ann.delete("/me").status()
+      1 => clients.attempt(ann, graded[0]).status()
+      else => clients.attempt(bo, graded[0]).status()
+    }))
+
+    expect statuses is [204, 200 | 401, 200]
+    wait(1m)
+    ranking = anonymous().get("/parts/today/ranking")
+    expect places(ranking) == [(1, "bo")] and ranking.int_at("players") == 1
+    expect bo.get("/parts/today/my-best").json_at("steps") == json.encode(graded[0])
+  })
+}
 
 // Four ways to make the tray. Each has one flip, and the last two have a tool change.
 const way_a: List<Step> = [step(1, :top, :start, :straight), step(2, :top, :end, :straight)]
@@ -64,7 +311,7 @@ test "each place of a closed ranking has the solution that earned it, after a cr
       == `[{"bend":2,"up":"top","into_machine":"end","punch":"gooseneck"},`
         + `{"bend":1,"up":"top","into_machine":"start","punch":"gooseneck"}]`
 
-    if each(true, false) { kill() } else { scenarios.power_loss() }
+    if each(true, false) { kill() } else { power_loss() }
     start([])
     expect tray_ranking().body == closed.body
   })
@@ -112,13 +359,13 @@ test "a player who leaves takes their steps with them" {
 
 test "an invented part's ranking has steps too" {
   with_server(() => {
-    (ann, best) = (sign_up("ann"), solver.propose(todays_part()) else panic("it can be made"))
-    expect clients.attempt(ann, best.steps).int_at("rank") == 1
+    (ann, steps) = (sign_up("ann"), best_steps())
+    expect clients.attempt(ann, steps).int_at("rank") == 1
     wait_until("03-03T12:00:00")
 
     closed = anonymous().get("/parts/2027-03-01/ranking")
     expect closed.int_at("places.size") == 1
-    expect closed.json_at("places.0.steps") == json.encode(best.steps)
+    expect closed.json_at("places.0.steps") == json.encode(steps)
     expect closed.json_at("places.0.steps") == ann.get("/parts/2027-03-01/my-best").json_at("steps")
   })
 }
