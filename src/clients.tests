@@ -89,3 +89,5 @@ pub fn best_steps() -> List<Step> {
 
 // The solutions of today's part that begin as the best one does. Finding the rest would be slow.
 pub fn some_solutions() -> List<List<Step>> { all_solutions(todays_part(), best_steps()[..1]) }
+
+pub const advice = "Keep the long side toward you."

@@ -23,7 +23,7 @@ import ./publishing
 import ./schedule_routes
 import ./state { database }
 
-fn add_routes(edit router: http.Router<Text>) {
+pub fn add_routes(edit router: http.Router<Text>) {
   accounts.add_routes(edit router)
   part_routes.add_routes(edit router)
   play_routes.add_routes(edit router)
@@ -33,7 +33,7 @@ fn add_routes(edit router: http.Router<Text>) {
   health.add_routes(edit router)
 }
 
-fn sign_in(access: instructor.Access, request: http.SignInRequest) -> auth.SignIn<Text> {
+pub fn sign_in(access: instructor.Access, request: http.SignInRequest) -> auth.SignIn<Text> {
   access.sign_in(request) else members.identify_caller(request, database.members())
 }
 

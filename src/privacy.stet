@@ -1,5 +1,6 @@
 // Proves that nobody gets a head start from how a day's puzzle is found or shown. Each function
-// asks, changes a secret and asks again. Nothing calls them.
+// asks, changes a secret and asks again. Nothing calls them. privacy.tests tries the same on every
+// route.
 import error
 import time { Date }
 import ./booking { Booking, Lesson }

@@ -3,10 +3,9 @@ import tasks
 import server/scenarios {
   Reply, TestClient, anonymous, checkpoint, day, kill, move_clock, run_command, start, wait,
 }
-import server/two_worlds
 import ./clients {
-  angle, attempt, book_tray, booked_days, fields, instructor_key, outcome, put_part, schedule_path,
-  sign_up, the_instructor, todays_part, tray, tray_steps, wait_until, with_server,
+  advice, angle, attempt, book_tray, booked_days, fields, instructor_key, outcome, put_part,
+  schedule_path, sign_up, the_instructor, todays_part, tray, tray_steps, wait_until, with_server,
 }
 import ./judge
 import ./main
@@ -143,8 +142,6 @@ test "a key needs 16 characters, however many bytes they take" {
     expect statuses_for(with_token(letter.repeat(16))).has(400)
   })
 }
-
-const advice = "Keep the long side toward you."
 
 test "a booking is confirmed with its check, and players see no change" {
   with_server(() => {
@@ -458,55 +455,6 @@ test "a change that's still being saved at six doesn't show one part and then an
     expect status == if withdraws { 204 } else { 200 }
     wait(1m)
     expect view.shown_to(ann) == at_six and at_six != yesterdays
-  })
-}
-
-// Has a player try the day's part, and ask for all that there is about it.
-fn pry(edit worlds: two_worlds.Worlds, player: TestClient, date: Str) {
-  steps = tray_steps
-  for name in ["today", "2027-{date}"] {
-    _ = attempt(player, steps, name)
-    _ = player.post("/parts/{name}/swings.svg", json.encode(Attempt { steps }))
-    worlds.also_get(["", "/side-view.svg", "/my-best", "/ranking"].map(it => "/parts/{name}{it}"))
-    worlds.also_get(["/schedule/{name}/side-view.svg"])
-    _ = player.delete("/schedule/{name}")
-  }
-
-  worlds.also_get(["/parts?limit=1", "/parts?limit=2"])
-}
-
-// Asking for everything takes up to an hour, so it has to begin earlier than that before six.
-test "nobody else can tell that a day is booked, until its morning" {
-  set_time_limit(5m)
-  (date, until) =
-    each(("03-02", "03-02T04:00:00"), ("03-04", "03-04T04:00:00"), ("05-30", "03-03T12:00:00"))
-  two_worlds.run(with_server, worlds => {
-    bo = sign_up("bo")
-    _ = worlds.secretly(
-      owner: the_instructor(),
-      outsiders: [bo, anonymous()],
-      () => put_part(date, tray, "Cable tray", advice),
-    )
-
-    wait_until(until)
-    pry(edit worlds, bo, date)
-  })
-}
-
-test "nobody else can tell what the lesson is, or that there is one, until the day is over" {
-  set_time_limit(5m)
-  two_worlds.run(with_server, worlds => {
-    bo = sign_up("bo")
-    _ = worlds.secretly_either(
-      owner: the_instructor(),
-      outsiders: [bo, anonymous()],
-      () => put_part("03-02", tray, "Cable tray", advice),
-      () => put_part("03-02", tray, "Cable tray"),
-    )
-
-    expect booked_days() == ["03-02 Cable tray"]
-    wait_until("03-03T04:00:00")
-    pry(edit worlds, bo, "03-02")
   })
 }
 
