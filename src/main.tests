@@ -1,9 +1,9 @@
-// Tests of the whole server. Each finds every route by itself, including any that are added. The
-// tests of one feature are beside its module, and clients.tests has what they share.
+// Tests of the whole server: its start, and then all of its routes, including any that are added.
+// The tests of one feature are beside its module, and clients.tests has what they share.
 import json
 import server/access_test { Customer }
 import server/request_search
-import server/scenarios { day, wait }
+import server/scenarios { day, main_host, run_command, start, wait }
 import ./clients {
   attempt, best_steps, book_tray, log_in, put_part, sign_up, the_instructor, tray, with_server,
 }
@@ -11,6 +11,23 @@ import ./samples { step, zed }
 import ./sequence { Attempt }
 
 with scenarios
+
+// A scene makes the folder "data" itself, so this is another.
+const data_folder = "shop-data"
+
+fn has_data_folder() -> Bool { main_host().edit_disk(disk => disk.folders.has(data_folder)) }
+
+test "a bad setting is named, and stops the server before it makes its data folder" {
+  (name, value) = each(("INSTRUCTOR_KEY", "  {"k".repeat(15)}  "), ("SHOP_ZONE", "Mars/Olympus"))
+  scenarios.run(main, autostart: false, settings: ["DATA={data_folder}"], () => {
+    refused = run_command("{name}='{value}'")
+    expect refused.exit_code == 2 and refused.stderr.contains(name)
+    expect not has_data_folder()
+
+    start([])
+    expect has_data_folder()
+  })
+}
 
 fn set_up_player(name: Str) -> Customer {
   (player, spare) = (sign_up(name), log_in(name))

@@ -1,6 +1,6 @@
 // When parts appear and what's shown of them, on the real server.
 import server/scenarios { anonymous, day, kill, move_clock, start, wait }
-import ./clients { with_server }
+import ./clients { wait_until, with_server }
 import ./main
 
 with scenarios
@@ -35,6 +35,34 @@ test "morning is by the shop's clock" {
     expect anonymous().get("/parts/2027-03-01").status() == 404
     wait(3h)
     expect anonymous().get("/parts/2027-03-01").status() == 200
+  })
+}
+
+test "when the shop moves east, two parts are open for a while, and today's is the later" {
+  with_server(() => {
+    start(["SHOP_ZONE=Asia/Tokyo"])
+    wait_until("03-02T20:59:00")
+    expect anonymous().get("/parts/today").text_at("day") == "2027-03-02"
+
+    wait_until("03-02T22:00:00")
+    today = anonymous().get("/parts/today")
+    expect today.text_at("day") == "2027-03-03" and today.json_at("is_open") == "true"
+    earlier = anonymous().get("/parts/2027-03-02")
+    expect earlier.json_at("is_open") == "true" and earlier.json_at("solution") == "null"
+    expect earlier.text_at("closes") == "2027-03-03T06:00:00.000Z"
+  })
+}
+
+test "when the shop moves west, no part is open for a while" {
+  with_server(() => {
+    start(["SHOP_ZONE=Atlantic/Azores"])
+    wait_until("03-03T06:30:00")
+    today = anonymous().get("/parts/today")
+    expect today.text_at("day") == "2027-03-02" and today.json_at("is_open") == "false"
+    expect anonymous().get("/parts/2027-03-03").status() == 404
+
+    wait_until("03-03T07:00:00")
+    expect anonymous().get("/parts/today").text_at("day") == "2027-03-03"
   })
 }
 

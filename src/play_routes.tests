@@ -5,8 +5,8 @@ import server/scenarios {
   Reply, TestClient, anonymous, day, kill, move_clock, power_loss, start, wait,
 }
 import ./clients {
-  best_steps, book_tray, sign_up, some_solutions, the_instructor, todays_part, wait_until,
-  with_server,
+  best_steps, book_tray, sign_up, some_solutions, the_instructor, todays_part, tray_steps,
+  wait_until, with_server,
 }
 import ./samples { step }
 
@@ -43,6 +43,37 @@ test "a sequence is formed, unfinished or failed" {
   })
 }
 
+test "a fault that isn't a collision is named by the report and by the picture" {
+  with_server(() => {
+    book_tray()
+    wait_until("03-02T07:00:00")
+    ann = sign_up("ann")
+    faults: List<(List<Step>, Text, Text)> = [
+      (
+        [step(3)],
+        `{"step":1,"reason":"no_such_bend","collisions":[]}`,
+        "The part has no such bend.",
+      ),
+      (
+        [step(1, :bottom)],
+        `{"step":1,"reason":"wrong_face","collisions":[]}`,
+        "It would bend the wrong way.",
+      ),
+      (
+        [step(1), step(1)],
+        `{"step":2,"reason":"already_bent","collisions":[]}`,
+        "That bend is already made.",
+      ),
+    ]
+
+    for (steps, failure, words) in faults {
+      expect clients.attempt(ann, steps).json_at("failure") == failure
+      picture = ann.post("/parts/today/swings.svg", json.encode(Attempt { steps }))
+      expect picture.body.contains(">{words}<")
+    }
+  })
+}
+
 test "an attempt needs a player, a published part and well-formed steps" {
   with_server(() => {
     (ann, steps) = (sign_up("ann"), best_steps())
@@ -63,6 +94,23 @@ test "a failed attempt saves nothing, even with an idempotency key" {
     keyed = ann.with_header("idempotency-key", "a key")
     expect clients.attempt(keyed, [step(8)]).text_at("outcome") == "failed"
     expect scenarios.stored_rows().size == before
+  })
+}
+
+test "attempts that share an idempotency key are each judged" {
+  with_server(() => {
+    book_tray()
+    wait_until("03-02T07:00:00")
+    ann = sign_up("ann")
+    keyed = ann.with_header("idempotency-key", "a key")
+    expect clients.attempt(keyed, [step(1)]).text_at("outcome") == "unfinished"
+    expect clients.attempt(keyed, tray_steps).json_at("is_new_best") == "true"
+    first_sent = ann.get("/parts/today/my-best").text_at("at")
+
+    wait(1m)
+    again = clients.attempt(keyed, tray_steps)
+    expect again.json_at("is_new_best") == "false" and again.int_at("rank") == 1
+    expect ann.get("/parts/today/my-best").text_at("at") == first_sent
   })
 }
 
@@ -139,6 +187,26 @@ test "equal counts share a rank, across pages too" {
     wait(day)
     expect anonymous().get("/parts/today/ranking").int_at("players") == 0
     expect anonymous().get("/parts/2027-03-01/ranking").int_at("players") == 4
+  })
+}
+
+test "a page has 50 places, unless it's asked for 1 to 200" {
+  set_time_limit(120s)
+  with_server(() => {
+    steps = best_steps()
+    for number in 1..=51 {
+      expect clients.attempt(sign_up("player{number}"), steps).int_at("rank") == 1
+    }
+
+    first = anonymous().get("/parts/today/ranking")
+    expect first.int_at("players") == 51 and first.int_at("places.size") == 50
+    rest = anonymous().get("/parts/today/ranking?from={first.text_at("next")}")
+    expect places(rest) == [(1, "player51")] and rest.json_at("next") == "null"
+
+    for path in ["/parts/today/ranking", "/parts"] {
+      statuses = [0, 200, 201].map(limit => anonymous().get("{path}?limit={limit}").status())
+      expect statuses == [400, 200, 400]
+    }
   })
 }
 

@@ -122,6 +122,13 @@ test "with no key set, nobody gets in" {
   })
 }
 
+test "spaces at the ends of the key aren't part of it, and an empty one isn't set" {
+  (setting, status) = each(("  {instructor_key}  ", 200), ("", 401))
+  scenarios.run(main.main, settings: ["INSTRUCTOR_KEY={setting}"], () => {
+    expect the_instructor().get("/schedule").status() == status
+  })
+}
+
 test "the key isn't a player's token" {
   with_server(() => {
     expect attempt(the_instructor(), [step(1)]).status() == 401
@@ -175,6 +182,17 @@ test "a title has up to 80 characters and isn't blank, and a lesson has up to 1,
 
     expect put_part("03-05", tray, "𝕋".repeat(80), "𝕃".repeat(1_000)).status() == 200
     expect put_part("03-05", tray).json_at("lesson") == "null"
+  })
+}
+
+test "a title and a lesson are kept just as they're sent" {
+  with_server(() => {
+    (title, lesson) = ("  Tray  ", " Mind\nthe frame. ")
+    expect put_part("03-02", tray, title, lesson).status() == 200
+    wait_until("03-02T07:00:00")
+    expect anonymous().get("/parts/2027-03-02").text_at("title") == title
+    wait_until("03-03T07:00:00")
+    expect anonymous().get("/parts/2027-03-02").text_at("lesson") == lesson
   })
 }
 
