@@ -1,5 +1,7 @@
-// The stored data, and the rules that it follows. Rows are kept in memory, and each change is
-// synced to a log on disk before its response is sent.
+// The stored data. Rows are kept in memory, and each change is synced to a log on disk before its
+// response is sent. `State.rules`, at the end, lists the rules that every change follows.
+part state_rules
+
 import time { Date }
 import server/saved_state { Tx }
 import server/store
@@ -50,6 +52,9 @@ pub EntryIndexes is store.Indexes<(Text, Date), Entry> {
 // An entry's key is its player's id and its day. A booking is only for the instructor to see. It's
 // copied into its day's puzzle when that's prepared, so `puzzles` has the same days and hours
 // whether they're booked or not.
+//
+// `rules` and `remove_member` each list every table, so that a new one won't compile until you've
+// decided what they should do about it.
 pub type State {
   pub puzzles: store.Table<Date, Puzzle, store.InMemory, PuzzleIndexes> = store.Table(),
   pub entries: store.Table<(Text, Date), Entry, store.InMemory, EntryIndexes> = store.Table(),
@@ -100,18 +105,11 @@ pub fn State.has_part(self, day: Date, part: Part) -> Bool {
     or (@puzzles.get(day) is some(puzzle) and puzzle.part.is_same_as(part))
 }
 
-// If the day has a puzzle, it's the booked one, or an invented one if there's no booking.
-fn State.follows_booking(self, day: Date) -> Bool {
-  puzzle = @puzzles.get(day) else return true
-  booking = @bookings.get(day) else return puzzle.title is none
-  puzzle == Puzzle.booked(booking, puzzle.opens, puzzle.closes)
-    or puzzle == Puzzle.booked(booking, puzzle.opens, puzzle.closes).closed()
-}
-
 // Deletes a removed member's rows. The library calls it as that member.
 pub fn State.remove_member(edit self, edit tx: Tx, _member_id: Str) {
-  // A new table won't compile until it's listed here.
+  // Only `entries` has rows that are a player's. Those of `trials` are the health check's filler.
   State { puzzles: _, entries: _, bookings: _, days_with_leavers: _, trials: _ } = self
+
   if tx.members.get(tx.user_id) is not none { panic("their account is gone by now") }
   keys = @entries.all().under(tx.user_id).keys()
   for at, key in keys {
@@ -126,145 +124,80 @@ pub fn State.remove_member(edit self, edit tx: Tx, _member_id: Str) {
   _ = @entries.remove_range(:under(tx.user_id))
 }
 
-fn only_closes(old_row: Puzzle?, new_row: Puzzle?) -> Bool {
-  old_row is some(earlier) and new_row == some(earlier.closed())
-}
-
 pub State is saved_state.Stored {
   keeps_members = true
   keeps_jobs = true
 
   // This runs after every change, whichever route or job made it. If a rule is broken, nothing is
-  // saved.
+  // saved. state_rules.stet has the logic of each.
   fn rules(before: State, after: State, edit tx: Tx) {
-    // A new table won't compile until it's listed here.
-    State { puzzles, entries, bookings, days_with_leavers, trials: _ } = after
+    // `trials` needs no rule, since nothing reads its rows.
+    State { puzzles: _, entries: _, bookings: _, days_with_leavers: _, trials: _ } = after
 
-    can_be_made = puzzles.all_changes(before.puzzles, (_, old_row, new_row) => {
-      added = new_row else return true
-      only_closes(old_row, new_row) or added.has_checked_solution()
-    })
-      and bookings.all_changes(before.bookings, (_, _, new_row) => {
-        if new_row is some(booking) { booking.has_checked_solution() } else { true }
-      })
+    can_be_made = tx.keeps_rule(
+      "a part is saved only with a sequence that makes it",
+      parts_can_be_made(before, after),
+    )
+    proved require can_be_made
 
-    kept_can_be_made =
-      tx.keeps_rule("a part is saved only with a sequence that makes it", can_be_made)
-    proved require kept_can_be_made
+    is_fixed = tx.keeps_rule(
+      "a day that has begun never changes, except to close",
+      begun_days_stay(before, after, tx.now),
+    )
+    proved require is_fixed
 
-    // These are only proved, since checking them would take another search. A par that's copied
-    // from an earlier booking was proved when that was saved.
+    same_hours = tx.keeps_rule("a day keeps its puzzle's hours", hours_stay(before, after))
+    proved require same_hours
+
+    by_instructor = tx.keeps_rule(
+      "only the instructor changes a booking or replaces a puzzle",
+      tx.role >= instructor.role or only_adds_or_closes(before, after),
+    )
+    proved require by_instructor
+
+    as_booked = tx.keeps_rule(
+      "a day's puzzle is the one that's booked, if any is",
+      puzzles_are_as_booked(before, after),
+    )
+    proved require as_booked
+
+    is_new = tx.keeps_rule("an invented part is no other day's", inventions_are_new(before, after))
+    proved require is_new
+
+    on_time =
+      tx.keeps_rule("a puzzle doesn't close early", closes_are_on_time(before, after, tx.now))
+    proved require on_time
+
+    only_own = tx.keeps_rule(
+      "a player can change only their own entries",
+      entries_are_own(before, after, tx.user_id),
+    )
+    proved require only_own
+
+    is_earned = tx.keeps_rule(
+      "an entry makes its day's part, while that's open",
+      entries_are_earned(before, after, tx.now),
+    )
+    proved require is_earned
+
+    improves =
+      tx.keeps_rule("an entry is replaced only by a better one", entries_improve(before, after))
+    proved require improves
+
+    stays = tx.keeps_rule(
+      "an entry is deleted only once its player's account is",
+      entries_stay(before, after, tx),
+    )
+    proved require stays
+
+    stays_begun =
+      tx.keeps_rule("a day that was solved is never forgotten", solved_days_stay(before, after))
+    proved require stays_begun
+
+    // Nobody can beat a par. That's only proved, since checking it would take another search.
     if not tx.skips_proof {
-      proved require every day: Date {
-        if bookings.row(day) is some(added) and before.bookings.row(day) != some(added) {
-          solver.is_unbeatable(added.part, added.par())
-        }
-      }
-
-      proved require every day: Date {
-        if puzzles.row(day) is some(added) {
-          solver.is_unbeatable(added.part, added.par())
-            or (before.puzzles.row(day) is some(earlier)
-              and earlier.part == added.part
-              and earlier.par() == added.par())
-            or (before.bookings.row(day) is some(booking)
-              and booking.part == added.part
-              and booking.par() == added.par())
-        }
-      }
+      proved require booking_pars_are_best(before, after)
+      proved require puzzle_pars_are_best(before, after)
     }
-
-    is_fixed = puzzles.all_changes(before.puzzles, (day, old_row, new_row) => {
-      not before.puzzle_has_begun(day, tx.now) or only_closes(old_row, new_row)
-    })
-      and bookings.all_changes(before.bookings, (day, _, _) => {
-        not before.puzzle_has_begun(day, tx.now)
-      })
-
-    kept_is_fixed = tx.keeps_rule("a day that has begun never changes, except to close", is_fixed)
-    proved require kept_is_fixed
-
-    same_hours = puzzles.all_changes(before.puzzles, (_, old_row, new_row) => {
-      earlier = old_row else return true
-      new_row is some(later) and later.opens == earlier.opens and later.closes == earlier.closes
-    })
-
-    kept_same_hours = tx.keeps_rule("a day keeps its puzzle's hours", same_hours)
-    proved require kept_same_hours
-
-    by_instructor = tx.role >= instructor.role
-      or (bookings.all_changes(before.bookings, (_, _, _) => false)
-        and puzzles.all_changes(before.puzzles, (_, old_row, new_row) => {
-          old_row is none or only_closes(old_row, new_row)
-        }))
-
-    kept_by_instructor =
-      tx.keeps_rule("only the instructor changes a booking or replaces a puzzle", by_instructor)
-    proved require kept_by_instructor
-
-    as_booked = bookings.all_changes(before.bookings, (day, _, _) => after.follows_booking(day))
-      and puzzles.all_changes(before.puzzles, (day, old_row, new_row) => {
-        only_closes(old_row, new_row) or after.follows_booking(day)
-      })
-
-    kept_as_booked = tx.keeps_rule("a day's puzzle is the one that's booked, if any is", as_booked)
-    proved require kept_as_booked
-
-    is_new = puzzles.all_changes(before.puzzles, (day, old_row, new_row) => {
-      added = new_row else return true
-      only_closes(old_row, new_row) or added.title is not none or after.is_new_part(day, added.part)
-    })
-
-    kept_is_new = tx.keeps_rule("an invented part is no other day's", is_new)
-    proved require kept_is_new
-
-    closes_on_time = puzzles.all_changes(before.puzzles, (_, _, new_row) => {
-      if new_row is some(puzzle) and puzzle.is_closed { tx.now >= puzzle.closes } else { true }
-    })
-
-    kept_closes_on_time = tx.keeps_rule("a puzzle doesn't close early", closes_on_time)
-    proved require kept_closes_on_time
-
-    only_own = entries.all_changes(before.entries, ((player, _), _, _) => player == tx.user_id)
-    kept_only_own = tx.keeps_rule("a player can change only their own entries", only_own)
-    proved require kept_only_own
-
-    is_earned = entries.all_changes(before.entries, ((_, day), _, new_row) => {
-      entry = new_row else return true
-      puzzle = puzzles.get(day) else return false
-      puzzle.is_open(tx.now) and judge.verdict(puzzle.part, entry.steps) is :formed
-    })
-
-    kept_is_earned = tx.keeps_rule("an entry makes its day's part, while that's open", is_earned)
-    proved require kept_is_earned
-
-    only_improves = entries.all_changes(before.entries, (_, old_row, new_row) => {
-      if old_row is some(earlier) and new_row is some(later) {
-        later.score() < earlier.score()
-      } else {
-        true
-      }
-    })
-
-    kept_only_improves = tx.keeps_rule("an entry is replaced only by a better one", only_improves)
-    proved require kept_only_improves
-
-    is_member = tx.members.get(tx.user_id) is not none
-    stays = entries.all_changes(before.entries, ((player, _), _, new_row) => {
-      new_row is not none or (player == tx.user_id and not is_member)
-    })
-
-    kept_stays = tx.keeps_rule("an entry is deleted only once its player's account is", stays)
-    proved require kept_stays
-
-    stays_begun = days_with_leavers.all_changes(before.days_with_leavers, (_, _, new_row) => {
-      new_row is not none
-    })
-      and entries.all_changes(before.entries, ((_, day), _, new_row) => {
-        new_row is not none or days_with_leavers.has(day)
-      })
-
-    kept_stays_begun = tx.keeps_rule("a day that was solved is never forgotten", stays_begun)
-    proved require kept_stays_begun
   }
 }
