@@ -76,16 +76,20 @@ pub fn shops_sequence_is_hidden(
   if open.is_closed or sequence.score(other) != open.par() { return proof_only(true) }
 
   before = outcome(() => part_routes.named_part(state, name, now))
-  state.puzzles.put(
-    day,
-    if open.title is some(title) {
-      booking = Booking { part: open.part, solution: other, working_orders: 1, title, lesson }
-      Puzzle.booked(booking, open.opens, open.closes)
-    } else {
-      Puzzle(Design { part: open.part, solution: other }, open.opens, open.closes)
-    },
-  )
-
+  state.puzzles.put(day, with_secrets(open, other, lesson))
   after = outcome(() => part_routes.named_part(state, name, now))
   proof_only(identical(before, after))
+}
+
+// The same open puzzle with another sequence, and with another lesson if it can have one.
+fn with_secrets(open: Puzzle, solution: List<Step>, lesson: Lesson?) -> Puzzle {
+  claim never panics
+
+  if not open.is_booked() {
+    return Puzzle(Design { part: open.part, solution }, open.opens, open.closes)
+  }
+
+  title = open.title else panic("every booking has a title")
+  booking = Booking { part: open.part, solution, working_orders: 1, title, lesson }
+  Puzzle.booked(booking, open.opens, open.closes)
 }

@@ -64,7 +64,7 @@ spec fn only_adds_puzzles(before: State, after: State, now: Moment) -> Bool {
 spec fn invents_no_repeat(before: State, after: State) -> Bool {
   every day: Date, other: Date {
     if before.puzzles.row(day) is none and after.puzzles.row(day) is some(added) {
-      added.title is not none or other == day or not after.has_part(other, added.part)
+      added.is_booked() or other == day or not after.has_part(other, added.part)
     }
   }
 }
@@ -76,7 +76,7 @@ spec fn suits(puzzle: Puzzle, booking: Booking?) -> Bool {
       open = Puzzle.booked(booked, puzzle.opens, puzzle.closes)
       puzzle == open or puzzle == open.closed()
     } else {
-      puzzle.title is none and solver.is_unbeatable(puzzle.part, puzzle.par())
+      not puzzle.is_booked() and solver.is_unbeatable(puzzle.part, puzzle.par())
     }
 }
 
@@ -91,7 +91,7 @@ pub fn remake_puzzle(edit state: State, day: Date) {
 fn puzzle_for(state: State, day: Date, opens: Moment, closes: Moment) -> Puzzle {
   claim suits(result, state.bookings.row(day))
   claim result.opens == opens and result.closes == closes and not result.is_closed
-  claim result.title is not none or state.is_new_part(day, result.part)
+  claim result.is_booked() or state.is_new_part(day, result.part)
 
   if state.bookings.get(day) is some(booking) {
     if not booking.has_checked_solution() { panic("each booking was judged at the start") }

@@ -22,13 +22,20 @@ pub type Puzzle {
 pub Puzzle is store.Row, Equal
 
 pub fn Puzzle.new(design: Design, opens: Moment, closes: Moment) -> Puzzle {
+  claim not result.is_booked() and result.title is none
+
   Puzzle { part: design.part, solution: design.solution, opens, closes }
 }
 
 pub fn Puzzle.booked(booking: Booking, opens: Moment, closes: Moment) -> Puzzle {
+  claim result.is_booked()
+
   Booking { part, solution, title, lesson, working_orders: _ } = booking
   Puzzle { part, solution, opens, closes, title, lesson }
 }
+
+// Whether its part is the instructor's, and not an invention. Every booking has a title.
+pub fn Puzzle.is_booked(self) -> Bool { @title is not none }
 
 pub fn Puzzle.closed(self) -> Puzzle {
   claim result.is_closed and result.part == @part and result.solution == @solution

@@ -100,18 +100,10 @@ fn in_words(date: Date) -> error.Sentence {
   "{date.year}-{date.month / 10}{date.month % 10}-{date.day / 10}{date.day % 10}"
 }
 
-// Another day that has this part, and so would give out its solution. An invented part that's still
-// waiting doesn't count, since that would show it early.
+// Another day that has this part, and so would give out its solution. Unlike `State.is_new_part`,
+// this leaves out an invented part that's still waiting, since a refusal would show it early.
 fn other_day_of(state: State, part: Part, day: Date, now: Moment) -> Date? {
-  for row in state.bookings.all() {
-    if row.key() != day and row.value().part.is_same_as(part) { return row.key() }
-  }
-
-  for row in state.puzzles.all() {
-    if row.value().part.is_same_as(part) and state.puzzle_has_begun(row.key(), now) {
-      return row.key()
-    }
-  }
-
-  none
+  state.other_days_with(part, day).first_where(other => {
+    state.bookings.has(other) or state.puzzle_has_begun(other, now)
+  })
 }

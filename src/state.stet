@@ -89,20 +89,50 @@ pub fn State.puzzle_has_begun(self, day: Date, now: Moment) -> Bool {
     or @days_with_leavers.has(day)
 }
 
+// The days besides `day` that have this part: first those that it's booked for, and then those
+// whose puzzle it is, published or waiting. `is_new_part` counts them all, and
+// `schedule.other_day_of` only those that the instructor may know of.
+pub fn State.other_days_with(self, part: Part, day: Date) -> List<Date> {
+  claim every other: Date {
+    result.has(other) == (other != day and @has_part(other, part))
+  }
+
+  var booked = List<Date>(), prepared = List<Date>()
+  for row in @bookings.all() {
+    invariant every other: Date {
+      booked.has(other)
+        == (not _rest.rows_left().has(other)
+          and @bookings.row(other) is some(it)
+          and it.part.is_same_as(part))
+    }
+
+    if row.value().part.is_same_as(part) { booked.push(row.key()) }
+  }
+
+  for row in @puzzles.all() {
+    invariant every other: Date {
+      prepared.has(other)
+        == (not _rest.rows_left().has(other)
+          and @puzzles.row(other) is some(it)
+          and it.part.is_same_as(part))
+    }
+
+    if row.value().part.is_same_as(part) { prepared.push(row.key()) }
+  }
+
+  (booked + prepared).filter(it => it != day)
+}
+
+pub spec fn State.has_part(self, day: Date, part: Part) -> Bool {
+  (@bookings.row(day) is some(booking) and booking.part.is_same_as(part))
+    or (@puzzles.row(day) is some(puzzle) and puzzle.part.is_same_as(part))
+}
+
 // Whether no other day has this part, be it published, waiting or booked.
 pub fn State.is_new_part(self, day: Date, part: Part) -> Bool {
   claim result == every other: Date { other == day or not @has_part(other, part) }
 
-  for other in @bookings.all().keys() + @puzzles.all().keys() {
-    if other != day and @has_part(other, part) { return false }
-  }
-
-  true
-}
-
-pub fn State.has_part(self, day: Date, part: Part) -> Bool {
-  (@bookings.get(day) is some(booking) and booking.part.is_same_as(part))
-    or (@puzzles.get(day) is some(puzzle) and puzzle.part.is_same_as(part))
+  @other_days_with(part, day).is_empty()
 }
 
 // Deletes a removed member's rows. The library calls it as that member.

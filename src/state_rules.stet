@@ -50,7 +50,7 @@ fn puzzles_are_as_booked(before: State, after: State) -> Bool {
 // If the day has a puzzle, it's the booked one, or an invented one if there's no booking.
 fn State.follows_booking(self, day: Date) -> Bool {
   puzzle = @puzzles.get(day) else return true
-  booking = @bookings.get(day) else return puzzle.title is none
+  booking = @bookings.get(day) else return not puzzle.is_booked()
   puzzle == Puzzle.booked(booking, puzzle.opens, puzzle.closes)
     or puzzle == Puzzle.booked(booking, puzzle.opens, puzzle.closes).closed()
 }
@@ -58,7 +58,7 @@ fn State.follows_booking(self, day: Date) -> Bool {
 fn inventions_are_new(before: State, after: State) -> Bool {
   after.puzzles.all_changes(before.puzzles, (day, old_row, new_row) => {
     added = new_row else return true
-    only_closes(old_row, new_row) or added.title is not none or after.is_new_part(day, added.part)
+    only_closes(old_row, new_row) or added.is_booked() or after.is_new_part(day, added.part)
   })
 }
 
