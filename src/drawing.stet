@@ -1,7 +1,7 @@
 // SVG pictures of a part and of the press. Their unit is a tenth of a millimeter, and their y runs
 // down.
 import markup
-import ./geometry { Point, Segment }
+import ./geometry { BoundingBox, Point, Segment }
 import ./judge { Fault }
 import ./labeling { Label }
 import ./machine { Obstacle, Punch, Swing }
@@ -65,17 +65,17 @@ pub fn side_view(part: Part) -> Html {
     )
   )
 
-  caption = Point { x: (contents.from.x + contents.to.x) / 2, y: contents.from.y + 3_000 }
+  caption = Point { x: (contents.low.x + contents.high.x) / 2, y: contents.low.y + 3_000 }
   shapes.push(label(caption, captions[0], caption_size))
   shapes.push(label(caption.toward(-leftward, 4_000), captions[1], caption_size))
 
   widest = labeling.text_box(caption, captions[0], caption_size * 100)
   view = geometry.box_around(corners([contents, widest]))
-  (left, top) = (x_of(view.from), y_of(view.to))
-  document(left, top, x_of(view.to) - left, y_of(view.from) - top + 60, shapes)
+  (left, top) = (x_of(view.low), y_of(view.high))
+  document(left, top, x_of(view.high) - left, y_of(view.low) - top + 60, shapes)
 }
 
-fn corners(boxes: [Segment]) -> List<Point> { boxes.flat_map(it => [it.from, it.to]) }
+fn corners(boxes: [BoundingBox]) -> List<Point> { boxes.flat_map(it => [it.low, it.high]) }
 
 fn draw_label(placed: Label) -> Html {
   (center, size) = (placed.center, placed.kind.size / 100)
@@ -134,8 +134,8 @@ const view_margin = 100
 // Shows the usual view, or draws the shapes smaller if it takes more to show all of `sheet`.
 fn window(shapes: [Html], sheet: [Point] = []) -> Html {
   box = geometry.box_around(usual_view + sheet)
-  (left, right) = (x_of(box.from) - view_margin, x_of(box.to) + view_margin)
-  (top, bottom) = (y_of(box.to) - view_margin, y_of(box.from) + view_margin)
+  (left, right) = (x_of(box.low) - view_margin, x_of(box.high) + view_margin)
+  (top, bottom) = (y_of(box.high) - view_margin, y_of(box.low) + view_margin)
   """
     <svg x="-1800" y="-2140" width="4200" height="3740" viewBox="{left} {top} {right - left} {bottom - top}">
     {Html.join(shapes)}</svg>

@@ -7,7 +7,12 @@ pub const microns_per_mm = 1_000
 pub type Microns = Int where -2_000_000 <= it <= 2_000_000
 
 pub data Point { x: Microns, y: Microns }
+
+// A straight line between two points.
 pub data Segment { from: Point, to: Point }
+
+// A solid, upright rectangle, given by its lower left corner and its upper right one.
+pub data BoundingBox { low: Point, high: Point }
 
 // What `sine` and `cosine` return for 1.
 pub const trig_scale = 1_000_000
@@ -39,6 +44,11 @@ fn Point.squared_distance(self, other: Point) -> Int {
   (@x - other.x) * (@x - other.x) + (@y - other.y) * (@y - other.y)
 }
 
+// This and the other distances are rounded down.
+pub fn Point.distance_to(self, other: Point) -> Int { @squared_distance(other).isqrt() }
+
+fn Segment.squared_length(self) -> Int { @from.squared_distance(@to) }
+
 // The point's distance to the left of the segment's line, times the segment's length.
 fn Segment.offset(self, point: Point) -> Int {
   (@to.x - @from.x) * (point.y - @from.y) - (@to.y - @from.y) * (point.x - @from.x)
@@ -46,62 +56,71 @@ fn Segment.offset(self, point: Point) -> Int {
 
 fn Segment.separates(self, a: Point, b: Point) -> Bool { @offset(a).sign() * @offset(b).sign() < 0 }
 
-fn Segment.passes_within(self, gap: Microns, point: Point) -> Bool {
-  squared_length = @from.squared_distance(@to)
+// The end that's nearest to the point, or none if somewhere between the ends is nearer.
+fn Segment.nearest_end(self, point: Point) -> Point? {
   along = (@to.x - @from.x) * (point.x - @from.x) + (@to.y - @from.y) * (point.y - @from.y)
-  if along <= 0 { return @from.squared_distance(point) < gap * gap }
-  if along >= squared_length { return @to.squared_distance(point) < gap * gap }
+  if along <= 0 { @from } else if along >= @squared_length() { @to } else { none }
+}
+
+// Whether the segment comes closer than `gap` to the point. Unlike `distance_to`, this is exact.
+pub fn Segment.passes_within(self, gap: Microns, point: Point) -> Bool {
+  if @nearest_end(point) is some(end) { return end.squared_distance(point) < gap * gap }
 
   offset = i128(@offset(point))
-  offset * offset < i128(gap * gap) * i128(squared_length)
+  offset * offset < i128(gap * gap) * i128(@squared_length())
 }
 
-// Rounded down.
 pub fn Segment.distance_to(self, point: Point) -> Int {
-  squared_length = @from.squared_distance(@to)
-  along = (@to.x - @from.x) * (point.x - @from.x) + (@to.y - @from.y) * (point.y - @from.y)
-  if along <= 0 { return @from.squared_distance(point).isqrt() }
-  if along >= squared_length { return @to.squared_distance(point).isqrt() }
+  if @nearest_end(point) is some(end) { return end.distance_to(point) }
 
-  @offset(point).abs() / squared_length.isqrt()
+  @offset(point).abs() / @squared_length().isqrt()
 }
 
-// The rising diagonal of an upright box that's centered here.
-pub fn Point.box(self, half_width: Microns, half_height: Microns) -> Segment {
-  Segment {
-    from: Point { x: @x - half_width, y: @y - half_height },
-    to: Point { x: @x + half_width, y: @y + half_height },
+// The box that's centered here.
+pub fn Point.box(self, half_width: Microns, half_height: Microns) -> BoundingBox {
+  BoundingBox {
+    low: Point { x: @x - half_width, y: @y - half_height },
+    high: Point { x: @x + half_width, y: @y + half_height },
   }
 }
 
-// The distance to the solid box that has this rising diagonal.
-pub fn Segment.distance_to_box(self, box: Segment) -> Int {
+// The smallest box that holds the segment.
+pub fn Segment.box(self) -> BoundingBox {
+  BoundingBox {
+    low: Point { x: min(@from.x, @to.x), y: min(@from.y, @to.y) },
+    high: Point { x: max(@from.x, @to.x), y: max(@from.y, @to.y) },
+  }
+}
+
+// It's 0 from inside the box.
+pub fn Point.distance_to_box(self, box: BoundingBox) -> Int {
+  @distance_to(Point { x: @x.clamp(box.low.x, box.high.x), y: @y.clamp(box.low.y, box.high.y) })
+}
+
+pub fn Segment.distance_to_box(self, box: BoundingBox) -> Int {
+  rising = Segment { from: box.low, to: box.high }
   falling = Segment {
-    from: Point { ..box.from, y: box.to.y },
-    to: Point { ..box.to, y: box.from.y },
+    from: Point { ..box.low, y: box.high.y },
+    to: Point { ..box.high, y: box.low.y },
   }
 
-  if @is_within(1, box) or @is_within(1, falling) { return 0 }
+  // A segment that goes right through the box crosses one of its diagonals.
+  if @is_within(1, rising) or @is_within(1, falling) { return 0 }
 
-  var least = Int.max_value()
-  for corner in [box.from, box.to, falling.from, falling.to] {
+  var least = min(@from.distance_to_box(box), @to.distance_to_box(box))
+  for corner in [rising.from, rising.to, falling.from, falling.to] {
     least = min(least, @distance_to(corner))
-  }
-
-  for end in [@from, @to] {
-    nearest = Point { x: end.x.clamp(box.from.x, box.to.x), y: end.y.clamp(box.from.y, box.to.y) }
-    least = min(least, end.squared_distance(nearest).isqrt())
   }
 
   least
 }
 
-// Whether an upright or a level strip that's `gap` wide fits between the segments.
-pub fn Segment.is_apart(self, gap: Microns, other: Segment) -> Bool {
-  min(@from.x, @to.x) - max(other.from.x, other.to.x) >= gap
-    or min(other.from.x, other.to.x) - max(@from.x, @to.x) >= gap
-    or min(@from.y, @to.y) - max(other.from.y, other.to.y) >= gap
-    or min(other.from.y, other.to.y) - max(@from.y, @to.y) >= gap
+// Whether an upright or a level strip that's `gap` wide fits between the boxes.
+pub fn BoundingBox.is_apart(self, gap: Microns, other: BoundingBox) -> Bool {
+  @low.x - other.high.x >= gap
+    or other.low.x - @high.x >= gap
+    or @low.y - other.high.y >= gap
+    or other.low.y - @high.y >= gap
 }
 
 // Whether the segments cross, or come closer than `gap` anywhere.
@@ -109,7 +128,7 @@ pub fn Segment.is_within(self, gap: Microns, other: Segment) -> Bool {
   require gap > 0
 
   // Most pairs are far apart, and this settles them without multiplying.
-  if @is_apart(gap, other) { return false }
+  if @box().is_apart(gap, other.box()) { return false }
 
   (@separates(other.from, other.to) and other.separates(@from, @to))
     or @passes_within(gap, other.from)
@@ -158,8 +177,8 @@ fn Segment.passes_right_of(self, point: Point) -> Bool {
   rises_past != (@from.y > point.y) and rises_past == (@offset(point) > 0)
 }
 
-// The rising diagonal of an upright box that holds the outline.
-pub fn box_around(outline: [Point]) -> Segment {
+// The smallest box that holds the outline.
+pub fn box_around(outline: [Point]) -> BoundingBox {
   claim every corner in outline { result.holds(corner) }
 
   var low = outline.first() else Point { x: 0, y: 0 }
@@ -169,16 +188,16 @@ pub fn box_around(outline: [Point]) -> Segment {
     high = Point { x: max(high.x, corner.x), y: max(high.y, corner.y) }
   }
 
-  Segment { from: low, to: high }
+  BoundingBox { low, high }
 }
 
-pub spec fn Segment.holds(self, point: Point) -> Bool {
-  @from.x <= point.x <= @to.x and @from.y <= point.y <= @to.y
+pub spec fn BoundingBox.holds(self, point: Point) -> Bool {
+  @low.x <= point.x <= @high.x and @low.y <= point.y <= @high.y
 }
 
 // A segment that's apart from a shape's box can't meet the shape.
-pub proof fn misses_what_is_boxed(line: Segment, gap: Microns, box: Segment, outline: [Point]) {
-  require gap > 0, line.is_apart(gap, box), every corner in outline { box.holds(corner) }
+pub proof fn misses_what_is_boxed(line: Segment, gap: Microns, box: BoundingBox, outline: [Point]) {
+  require gap > 0, line.box().is_apart(gap, box), every corner in outline { box.holds(corner) }
   claim not line.meets(gap, outline)
 
   if outline.size > 0 {
@@ -188,12 +207,12 @@ pub proof fn misses_what_is_boxed(line: Segment, gap: Microns, box: Segment, out
 
 // From the left of the box, a ray crosses every edge that passes its level. From any other side, it
 // crosses none.
-proof fn crossings_from_outside(point: Point, box: Segment, outline: [Point], edges: Int) {
+proof fn crossings_from_outside(point: Point, box: BoundingBox, outline: [Point], edges: Int) {
   require not box.holds(point), every corner in outline { box.holds(corner) }
   require 0 <= edges <= outline.size, outline.size > 0
   decreases edges
   claim (range_list(0, edges).count(at => edge(outline, at).passes_right_of(point)) % 2 == 1)
-    == (point.x < box.from.x
+    == (point.x < box.low.x
       and edges > 0
       and (outline[edges - 1].y > point.y) != (outline[outline.size - 1].y > point.y))
 
@@ -203,10 +222,10 @@ proof fn crossings_from_outside(point: Point, box: Segment, outline: [Point], ed
   }
 }
 
-proof fn crossing_from_outside(point: Point, box: Segment, side: Segment) {
+proof fn crossing_from_outside(point: Point, box: BoundingBox, side: Segment) {
   require not box.holds(point), box.holds(side.from), box.holds(side.to)
   claim side.passes_right_of(point)
-    == (point.x < box.from.x and (side.from.y > point.y) != (side.to.y > point.y))
+    == (point.x < box.low.x and (side.from.y > point.y) != (side.to.y > point.y))
 
   // So the offset has the sign of the ends' distances to the right, weighted by their heights.
   prove side.offset(point)

@@ -76,3 +76,14 @@ test "agrees with measuring between many points of each segment" (ends: [Small; 
   if nearest > F64(gap) + 0.6 { expect not a.is_within(gap, b) }
   expect a.is_within(gap, b) == b.is_within(gap, a)
 }
+
+test "a box's distance is to its nearest side or corner, and 0 from inside or through it" {
+  box = Point { x: 0, y: 0 }.box(20, 10)
+  for (x, y, distance) in [(5, 5, 0), (0, 17, 7), (-23, 14, 5)] {
+    expect Point { x, y }.distance_to_box(box) == distance
+  }
+
+  expect segment(-50, 17, 50, 17).distance_to_box(box) == 7
+  expect segment(26, 0, 90, 0).distance_to_box(box) == 6
+  expect segment(15, -50, 15, 50).distance_to_box(box) == 0
+}

@@ -1,6 +1,6 @@
 // Finds a place for each label of a side view, where it touches nothing and it's plain what it
 // names. Distances are in microns and directions in half degrees, as in geometry.stet.
-import ./geometry { Microns, Point, Segment, microns_per_mm, trig_scale }
+import ./geometry { BoundingBox, Microns, Point, Segment, microns_per_mm, trig_scale }
 import ./part { Part }
 
 // `size` is that of the text. The usual `distance` is from what the label names to its middle.
@@ -22,25 +22,28 @@ const sheet_gap = 1_300 + gap
 // How much further off anything else has to be, for a label to be plainly nearest to its own.
 const margin = 2_000
 
-// `target` is a flange, or a point whose two ends are the same. A `leader` is a line from the label
-// to its target. `box` is the rising diagonal of the room that it takes.
+// What a label names: a flange, or else a point, which is a corner, a sheet's end or a disc's
+// middle.
+pub type Target = flange(Segment) | point(Point)
+
+// A `leader` is a line from the label to its target, and `box` is the room that it takes.
 pub data Label {
   kind: Kind,
   text: Text,
   center: Point,
-  box: Segment,
-  target: Segment,
+  box: BoundingBox,
+  target: Target,
   leader: Segment? = none,
 }
 
 // The viewer picks the font. None of the usual sans-serif ones has digits over two thirds of an em
 // wide, or lines over 1.2 em high, and our words are narrower than as many digits.
-pub fn text_box(center: Point, text: Str, size: Microns) -> Segment {
+pub fn text_box(center: Point, text: Str, size: Microns) -> BoundingBox {
   center.box(text.char_count() * size / 3, size * 3 / 5)
 }
 
 // It stands on the ray, `extra` further along than is usual for its kind.
-fn Label.new(kind: Kind, text: Str, target: Segment, ray: Ray, extra: Microns) -> Label {
+fn Label.new(kind: Kind, text: Str, target: Target, ray: Ray, extra: Microns) -> Label {
   center = ray.from.toward(ray.direction, kind.distance + extra)
   box = if kind is :disc {
     center.box(disc_radius, disc_radius)
@@ -53,31 +56,34 @@ fn Label.new(kind: Kind, text: Str, target: Segment, ray: Ray, extra: Microns) -
 
 // The leader runs back along the ray, from the label's edge.
 fn Label.add_leader(edit self, ray: Ray) {
-  to_side = (@box.to.x - @center.x) * trig_scale / max(geometry.cosine(ray.direction).abs(), 1)
-  to_top = (@box.to.y - @center.y) * trig_scale / max(geometry.sine(ray.direction).abs(), 1)
+  to_side = (@box.high.x - @center.x) * trig_scale / max(geometry.cosine(ray.direction).abs(), 1)
+  to_top = (@box.high.y - @center.y) * trig_scale / max(geometry.sine(ray.direction).abs(), 1)
   to_edge = if @kind is :disc { disc_radius } else { min(to_side, to_top) }
   @leader = Segment { from: @center.toward(ray.direction, -to_edge), to: ray.from }
 }
 
 // The distance to the label's middle, and to its edge.
-fn Label.distances(self, thing: Segment) -> (Int, Int) {
-  (thing.distance_to(@center), thing.distance_to_box(@box))
+fn Label.distances(self, thing: Target) -> (Int, Int) {
+  match thing {
+    :flange(line) => (line.distance_to(@center), line.distance_to_box(@box))
+    :point(at) => (at.distance_to(@center), at.distance_to_box(@box))
+  }
 }
 
-fn Label.is_nearer_to_target_than(self, rival: Segment) -> Bool {
+fn Label.is_nearer_to_target_than(self, rival: Target) -> Bool {
   (own, other) = (@distances(@target), @distances(rival))
   own.0 + margin <= other.0 and own.1 + margin <= other.1
 }
 
 fn Label.is_clear_of(self, line: Segment, distance: Microns) -> Bool {
-  line.is_apart(distance, @box) or line.distance_to_box(@box) >= distance
+  line.box().is_apart(distance, @box) or line.distance_to_box(@box) >= distance
 }
 
 // Whether this can still be read as it's meant, with `other` in the picture.
 fn Label.allows(self, other: Label) -> Bool {
   if @leader is some(leader) {
     // A word may stop short of its box, and the leader mustn't then seem to begin at `other`.
-    return other.is_clear_of(leader, 2 * gap) and other.is_clear_of(dot(leader.from), 3_000)
+    return other.is_clear_of(leader, 2 * gap) and leader.from.distance_to_box(other.box) >= 3_000
   }
 
   if @kind == other.kind {
@@ -86,18 +92,16 @@ fn Label.allows(self, other: Label) -> Bool {
 
   if @kind is not :angle or other.kind is not :disc { return true }
 
-  @target == dot(other.center) or @is_nearer_to_target_than(dot(other.center))
+  @target == :point(other.center) or @is_nearer_to_target_than(:point(other.center))
 }
-
-fn dot(at: Point) -> Segment { Segment { from: at, to: at } }
 
 // Something to be labeled. `rivals` are the others of its kind, and `rays` say where its label may
 // go, with the best first. A disc takes its `angle` along with it.
 data Subject {
   kind: Kind,
   text: Text,
-  target: Segment,
-  rivals: List<Segment> = [],
+  target: Target,
+  rivals: List<Target> = [],
   rays: List<Ray>,
   angle: Text? = none,
 }
@@ -144,7 +148,8 @@ fn roomy_side(part: Part, flange_index: Int) -> Int {
 
 // In order along the sheet, and then its two ends.
 fn subjects_of(part: Part, points: [Point], flanges: [Segment]) -> List<Subject> {
-  corners = points[1..points.size - 1].map(dot)
+  corners = points[1..points.size - 1].map(Target.point)
+  sides = flanges.map(Target.flange)
   var subjects = List<Subject>(), direction = 0
   for at, length in part.flanges {
     if at > 0 {
@@ -164,8 +169,8 @@ fn subjects_of(part: Part, points: [Point], flanges: [Segment]) -> List<Subject>
     subjects.push(Subject {
       kind: :length,
       text: "{length}",
-      target: flanges[at],
-      rivals: flanges[..at] + flanges[at + 1..],
+      target: sides[at],
+      rivals: sides[..at] + sides[at + 1..],
       rays: comb(points[at], direction, length * microns_per_mm, roomy_side(part, at)),
     })
   }
@@ -179,8 +184,8 @@ fn sheet_end(text: Str, at: Point, direction: Int, other_end: Point) -> Subject 
   Subject {
     kind: :sheet_end,
     text,
-    target: dot(at),
-    rivals: [dot(other_end)],
+    target: :point(at),
+    rivals: [:point(other_end)],
     rays: fan(at, direction),
   }
 }
@@ -228,11 +233,11 @@ fn Layout.add(edit self, subject: Subject, reach: Reach) -> Bool {
 }
 
 // An angle always stands beside its disc, which is where `usual` begins.
-fn Layout.add_angle(edit self, text: Str, usual: Ray, other_corners: [Segment]) -> Bool {
+fn Layout.add_angle(edit self, text: Str, usual: Ray, other_corners: [Target]) -> Bool {
   reach = Reach.beside
   for ray in fan(usual.from, usual.direction) {
     for extra in reach.from..=reach.to by reach.step {
-      label = Label(:angle, text, dot(ray.from), ray, extra)
+      label = Label(:angle, text, :point(ray.from), ray, extra)
       if @suits(label, other_corners, ray, reach) {
         @labels.push(label)
         return true
@@ -243,7 +248,7 @@ fn Layout.add_angle(edit self, text: Str, usual: Ray, other_corners: [Segment]) 
   false
 }
 
-fn Layout.suits(self, label: Label, rivals: [Segment], ray: Ray, reach: Reach) -> Bool {
+fn Layout.suits(self, label: Label, rivals: [Target], ray: Ray, reach: Reach) -> Bool {
   // One with a leader stands well back, so as not to seem to name what's next to it.
   clearance = if reach is :beside { sheet_gap } else { 3 * sheet_gap }
   is_clear = @flanges.all(it => label.is_clear_of(it, clearance))
@@ -263,7 +268,7 @@ fn Layout.suits(self, label: Label, rivals: [Segment], ray: Ray, reach: Reach) -
 fn Layout.misses_corners(self, label: Label, ray: Ray) -> Bool {
   way = ray.beyond(3_000, label)
   not @flanges.any(
-    it => way.is_within(sheet_gap, dot(it.from)) or way.is_within(sheet_gap, dot(it.to))
+    it => way.passes_within(sheet_gap, it.from) or way.passes_within(sheet_gap, it.to)
   )
 }
 
@@ -271,7 +276,7 @@ fn Layout.misses_corners(self, label: Label, ray: Ray) -> Bool {
 fn Layout.has_clear_sight(self, label: Label, ray: Ray) -> Bool {
   (whole, outer) = (ray.beyond(0, label), ray.beyond(4_000, label))
   @flanges.all(flange => {
-    is_own = flange.is_within(gap, dot(ray.from))
+    is_own = flange.passes_within(gap, ray.from)
     not flange.is_within(sheet_gap, if is_own { outer } else { whole })
   }) and not @labels.any(it => it.leader is some(leader) and leader.is_within(gap, whole))
 }

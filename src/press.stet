@@ -1,5 +1,5 @@
 // Where the sheet lies at one moment of a bend, and what it hits there.
-import ./geometry { Microns, Point, Segment, microns_per_mm }
+import ./geometry { BoundingBox, Microns, Point, Segment, microns_per_mm }
 import ./machine { Obstacle, Swing, Tool, half_thickness }
 import ./part { Part }
 import ./sequence { BendNumber, BendSet, Step, has_bend }
@@ -145,13 +145,13 @@ pub fn flange_line(sheet: [Point], flange: Int) -> Segment {
 }
 
 // Most flanges are nowhere near most tools, which the tool's box shows at a glance.
-fn hits_tool(sheet: [Point], flange: Int, obstacle: Obstacle, box: Segment) -> Bool {
+fn hits_tool(sheet: [Point], flange: Int, obstacle: Obstacle, box: BoundingBox) -> Bool {
   require 1 <= flange < sheet.size
   proved require every corner in obstacle.outline { box.holds(corner) }
   claim result == middle_of(sheet, flange).meets(tool_gap, obstacle.outline)
 
   line = flange_line(sheet, flange)
-  if line.is_apart(tool_gap, box) {
+  if line.box().is_apart(tool_gap, box) {
     proof geometry.misses_what_is_boxed(line, tool_gap, box, obstacle.outline)
     return false
   }
