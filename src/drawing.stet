@@ -1,7 +1,7 @@
 // SVG pictures of a part and of the press. Their unit is a tenth of a millimeter, and their y runs
 // down.
 import markup
-import ./geometry { BoundingBox, Point, Segment }
+import ./geometry { BoundingBox, Point, Segment, right_angle }
 import ./judge { Fault }
 import ./labeling { Label }
 import ./machine { Obstacle, Punch, Swing }
@@ -40,19 +40,16 @@ fn document(left: Int, top: Int, width: Int, height: Int, content: [Html]) -> Ht
     """
 }
 
-// A right angle to the left, which on a side view is the way that the top face looks.
-const leftward = 180
-
 const captions = ["Lengths are in mm, and angles from flat.", "The top face is orange."]
 const caption_size = 28
 
 // The finished part, with each flange's length, and each bend's number and angle.
 pub fn side_view(part: Part) -> Html {
   (points, labels) = (part.side_view(), labeling.labels(part))
-  var shapes: List<Html> = [line(points, steel, 20)], direction = 0
+  var shapes: List<Html> = [line(points, steel, 20)]
   for at in 0..part.flanges.size {
-    if at > 0 { direction += 2 * part.bends[at - 1] }
-    top_face = points[at..at + 2].map(it => it.toward(direction + leftward, 900))
+    // The top face looks to the left, going along the sheet.
+    top_face = points[at..at + 2].map(it => it.toward(part.direction(at) + right_angle, 900))
     shapes.push(line(top_face, top_face_color, 8))
   }
 
@@ -67,7 +64,7 @@ pub fn side_view(part: Part) -> Html {
 
   caption = Point { x: (contents.low.x + contents.high.x) / 2, y: contents.low.y + 3_000 }
   shapes.push(label(caption, captions[0], caption_size))
-  shapes.push(label(caption.toward(-leftward, 4_000), captions[1], caption_size))
+  shapes.push(label(caption.toward(-right_angle, 4_000), captions[1], caption_size))
 
   widest = labeling.text_box(caption, captions[0], caption_size * 100)
   view = geometry.box_around(corners([contents, widest]))

@@ -20,17 +20,18 @@ pub const trig_scale = 1_000_000
 type Ratio = Int where -trig_scale <= it <= trig_scale
 
 // Directions are in half degrees, since each side of a bend swings through half of its angle.
-const quarter_turn = 180
-const sines: List<Ratio> = List.filled_by(4 * quarter_turn, rounded_sine)
+pub const right_angle = 180
+
+const sines: List<Ratio> = List.filled_by(4 * right_angle, rounded_sine)
 
 fn rounded_sine(half_degrees: Int) -> Ratio {
   exact = (F64(half_degrees) / 2.0).to_radians().sin() * F64(trig_scale)
   exact.round().to_int(-trig_scale, trig_scale) else panic("a sine is between -1 and 1")
 }
 
-pub fn sine(half_degrees: Int) -> Ratio { sines[half_degrees.floor_mod(4 * quarter_turn)] }
+pub fn sine(half_degrees: Int) -> Ratio { sines[half_degrees.floor_mod(4 * right_angle)] }
 
-pub fn cosine(half_degrees: Int) -> Ratio { sine(half_degrees + quarter_turn) }
+pub fn cosine(half_degrees: Int) -> Ratio { sine(half_degrees + right_angle) }
 
 // The point that's `distance` away, in a direction measured counterclockwise from the x axis.
 pub fn Point.toward(self, half_degrees: Int, distance: Microns) -> Point {

@@ -1,6 +1,6 @@
 // Finds a place for each label of a side view, where it touches nothing and it's plain what it
 // names. Distances are in microns and directions in half degrees, as in geometry.stet.
-import ./geometry { BoundingBox, Microns, Point, Segment, microns_per_mm, trig_scale }
+import ./geometry { BoundingBox, Microns, Point, Segment, microns_per_mm, right_angle, trig_scale }
 import ./part { Part }
 
 // `size` is that of the text. The usual `distance` is from what the label names to its middle.
@@ -113,8 +113,6 @@ fn Ray.beyond(self, distance: Microns, label: Label) -> Segment {
   Segment { from: @from.toward(@direction, distance), to: label.center }
 }
 
-const right_angle = 180
-
 // Every 15 degrees, from `direction` round both ways to its opposite.
 fn fan(from: Point, direction: Int) -> List<Ray> {
   List.filled_by(24, i => Ray { from, direction: direction + outward(i) * 30 })
@@ -148,22 +146,20 @@ fn roomy_side(part: Part, flange_index: Int) -> Int {
 
 // In order along the sheet, and then its two ends.
 fn subjects_of(part: Part, points: [Point], flanges: [Segment]) -> List<Subject> {
-  corners = points[1..points.size - 1].map(Target.point)
-  sides = flanges.map(Target.flange)
-  var subjects = List<Subject>(), direction = 0
+  (corners, sides) = (points[1..points.size - 1].map(Target.point), flanges.map(Target.flange))
+  var subjects = List<Subject>()
   for at, length in part.flanges {
     if at > 0 {
       angle = part.bends[at - 1]
+      halfway = (part.direction(at - 1) + part.direction(at)) / 2
       subjects.push(Subject {
         kind: :disc,
         text: "{at}",
         target: corners[at - 1],
         rivals: corners[..at - 1] + corners[at..],
-        rays: fan(points[at], direction + angle - angle.sign() * right_angle),
+        rays: fan(points[at], halfway - angle.sign() * right_angle),
         angle: "{angle.abs()}°",
       })
-
-      direction += 2 * angle
     }
 
     subjects.push(Subject {
@@ -171,13 +167,15 @@ fn subjects_of(part: Part, points: [Point], flanges: [Segment]) -> List<Subject>
       text: "{length}",
       target: sides[at],
       rivals: sides[..at] + sides[at + 1..],
-      rays: comb(points[at], direction, length * microns_per_mm, roomy_side(part, at)),
+      rays: comb(points[at], part.direction(at), length * microns_per_mm, roomy_side(part, at)),
     })
   }
 
   (start, end) = (points[0], points[points.size - 1])
-  subjects
-    + [sheet_end("start", start, 2 * right_angle, end), sheet_end("end", end, direction, start)]
+  subjects + [
+    sheet_end("start", start, part.direction(0) + 2 * right_angle, end),
+    sheet_end("end", end, part.direction(part.flanges.size - 1), start),
+  ]
 }
 
 fn sheet_end(text: Str, at: Point, direction: Int, other_end: Point) -> Subject {

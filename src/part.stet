@@ -31,18 +31,25 @@ pub fn Part.is_same_as(self, other: Part) -> Bool {
 
 pub proof fn sameness_is_mutual(a: Part, b: Part) { claim a.is_same_as(b) == b.is_same_as(a) }
 
-// The middle line of the finished sheet. Its first flange runs along the x axis, top face up.
+// The way that the flange at this index runs in the side view, in half degrees. The first runs
+// along the x axis, top face up.
+pub fn Part.direction(self, at: Size) -> Int {
+  require at < @flanges.size
+
+  2 * @bends[..at].sum()
+}
+
+// The middle line of the finished sheet.
 pub fn Part.side_view(self) -> List<Point> {
   claim never panics
 
-  var points: List<Point> = [Point { x: 0, y: 0 }], half_degrees = 0
+  var points: List<Point> = [Point { x: 0, y: 0 }]
   for at, length in @flanges {
-    invariant points.size == at + 1 and half_degrees.abs() <= 270 * at
+    invariant points.size == at + 1
     invariant max(points[at].x.abs(), points[at].y.abs()) <= @flanges[..at].sum() * microns_per_mm
 
     prove @flanges[..at].sum() + length <= @flanges.sum()
-    if at > 0 { half_degrees += 2 * @bends[at - 1] }
-    points.push(points[at].toward(half_degrees, length * microns_per_mm))
+    points.push(points[at].toward(@direction(at), length * microns_per_mm))
   }
 
   points
