@@ -3,12 +3,14 @@
 import ./geometry { BoundingBox, Microns, Point, Segment, microns_per_mm, right_angle, trig_scale }
 import ./part { Part }
 
-// `size` is that of the text. The usual `distance` is from what the label names to its middle.
-pub table Kind | size: Microns | distance: Microns {
-  disc         | 4_000         | 6_000
-  angle        | 3_200         | 8_000
-  sheet_end    | 3_600         | 7_000
-  length       | 3_600         | 6_000
+// `size` is that of the text. The usual `distance` is from what the label names to its middle. The
+// kinds that have the least choice of places take the earliest `turn`, and an angle goes with its
+// disc.
+pub table Kind | size: Microns | distance: Microns | turn: Int {
+  disc         | 4_000         | 6_000             | 1
+  angle        | 3_200         | 8_000             | 1
+  sheet_end    | 3_600         | 7_000             | 2
+  length       | 3_600         | 6_000             | 3
 }
 
 pub const disc_radius = 3_000
@@ -17,7 +19,19 @@ pub const disc_radius = 3_000
 const gap = 400
 
 // From the middle of the sheet, which is 2 mm thick and has a stripe along its top face.
-const sheet_gap = 1_300 + gap
+const sheet_clearance = 1_300 + gap
+
+// A label that has a leader stands well back, so as not to seem to name what's next to it.
+const leader_clearance = 3 * sheet_clearance
+
+// Between the start of a leader and any label but its own.
+const leader_start_gap = 3_000
+
+// The part of a leader that's nearest its target, and so may be close to a corner there.
+const leader_tip = 3_000
+
+// How far the way to a label has to get clear of the flanges that it starts from.
+const own_flange_reach = 4_000
 
 // How much further off anything else has to be, for a label to be plainly nearest to its own.
 const margin = 2_000
@@ -62,37 +76,57 @@ fn Label.add_leader(edit self, ray: Ray) {
   @leader = Segment { from: @center.toward(ray.direction, -to_edge), to: ray.from }
 }
 
-// The distance to the label's middle, and to its edge.
-fn Label.distances(self, thing: Target) -> (Int, Int) {
+data Distances { to_middle: Int, to_edge: Int }
+
+// How far the thing is from the label.
+fn Label.distances(self, thing: Target) -> Distances {
   match thing {
-    :flange(line) => (line.distance_to(@center), line.distance_to_box(@box))
-    :point(at) => (at.distance_to(@center), at.distance_to_box(@box))
+    :flange(line) => Distances {
+      to_middle: line.distance_to(@center),
+      to_edge: line.distance_to_box(@box),
+    }
+    :point(at) => Distances {
+      to_middle: at.distance_to(@center),
+      to_edge: at.distance_to_box(@box),
+    }
   }
 }
 
 fn Label.is_nearer_to_target_than(self, rival: Target) -> Bool {
   (own, other) = (@distances(@target), @distances(rival))
-  own.0 + margin <= other.0 and own.1 + margin <= other.1
+  own.to_middle + margin <= other.to_middle and own.to_edge + margin <= other.to_edge
 }
 
 fn Label.is_clear_of(self, line: Segment, distance: Microns) -> Bool {
   line.box().is_apart(distance, @box) or line.distance_to_box(@box) >= distance
 }
 
-// Whether this can still be read as it's meant, with `other` in the picture.
+// Whether this can still be read as it's meant, with `other` in the picture. A reader follows its
+// leader if it has one, and otherwise goes by what's nearest.
 fn Label.allows(self, other: Label) -> Bool {
-  if @leader is some(leader) {
-    // A word may stop short of its box, and the leader mustn't then seem to begin at `other`.
-    return other.is_clear_of(leader, 2 * gap) and leader.from.distance_to_box(other.box) >= 3_000
+  match @leader {
+    some(leader) => other.keeps_off(leader)
+    none => not other.could_pass_for(self) and not @is_by_wrong_disc(other)
   }
+}
 
-  if @kind == other.kind {
-    return other.distances(@target).0 > @distances(@target).0 + gap
-  }
+// A word may stop short of its box, and its leader mustn't then seem to begin at this label.
+fn Label.keeps_off(self, leader: Segment) -> Bool {
+  @is_clear_of(leader, 2 * gap) and leader.from.distance_to_box(@box) >= leader_start_gap
+}
 
-  if @kind is not :angle or other.kind is not :disc { return true }
+// Whether this could be taken for the label of `other`'s target.
+fn Label.could_pass_for(self, other: Label) -> Bool {
+  @kind == other.kind
+    and @distances(other.target).to_middle <= other.distances(other.target).to_middle + gap
+}
 
-  @target == :point(other.center) or @is_nearer_to_target_than(:point(other.center))
+// Whether this is an angle that could be taken to go with `other`, which is another bend's disc.
+fn Label.is_by_wrong_disc(self, other: Label) -> Bool {
+  @kind is :angle
+    and other.kind is :disc
+    and @target != :point(other.center)
+    and not @is_nearer_to_target_than(:point(other.center))
 }
 
 // Something to be labeled. `rivals` are the others of its kind, and `rays` say where its label may
@@ -113,19 +147,29 @@ fn Ray.beyond(self, distance: Microns, label: Label) -> Segment {
   Segment { from: @from.toward(@direction, distance), to: label.center }
 }
 
-// Every 15 degrees, from `direction` round both ways to its opposite.
+const fan_step = right_angle / 6
+
+// All the way round, from `direction` both ways to its opposite.
 fn fan(from: Point, direction: Int) -> List<Ray> {
-  List.filled_by(24, i => Ray { from, direction: direction + outward(i) * 30 })
+  List.filled_by(4 * right_angle / fan_step, i => Ray {
+    from,
+    direction: direction + outward(i) * fan_step,
+  })
 }
+
+// A comb's teeth are evenly spaced along a flange, and each can stand straight or lean either way.
+const comb_teeth = 5
+const comb_slants = 5
+const slant_step = right_angle / 3
 
 // Straight out from either side of a flange, beginning at its middle, and then at a slant.
 fn comb(start: Point, direction: Int, length: Microns, side: Int) -> List<Ray> {
   var rays = List<Ray>()
-  for slant in 0..5 {
+  for slant in 0..comb_slants {
     for turn in [side, -side] {
-      for shift in 0..5 {
-        from = start.toward(direction, length / 2 + outward(shift) * length / 6)
-        rays.push(Ray { from, direction: direction + turn + outward(slant) * 60 })
+      for tooth in 0..comb_teeth {
+        from = start.toward(direction, length / 2 + outward(tooth) * length / (comb_teeth + 1))
+        rays.push(Ray { from, direction: direction + turn + outward(slant) * slant_step })
       }
     }
   }
@@ -247,36 +291,56 @@ fn Layout.add_angle(edit self, text: Str, usual: Ray, other_corners: [Target]) -
 }
 
 fn Layout.suits(self, label: Label, rivals: [Target], ray: Ray, reach: Reach) -> Bool {
-  // One with a leader stands well back, so as not to seem to name what's next to it.
-  clearance = if reach is :beside { sheet_gap } else { 3 * sheet_gap }
-  is_clear = @flanges.all(it => label.is_clear_of(it, clearance))
-    and @labels.all(it => label.box.is_apart(gap, it.box))
-  if not is_clear or reach is :across_labels { return is_clear }
-
-  @labels.all(it => it.allows(label) and label.allows(it))
-    and (reach is not :beside or rivals.all(it => label.is_nearer_to_target_than(it)))
-    and if reach is :across_sheet {
-      @misses_corners(label, ray)
-    } else {
-      @has_clear_sight(label, ray)
+  @has_room_for(label) and match reach {
+    :beside => {
+      @stays_readable_with(label)
+        and rivals.all(it => label.is_nearer_to_target_than(it))
+        and @has_clear_sight(label, ray)
     }
+    :short_line | :long_line => @stays_readable_with(label) and @has_clear_sight(label, ray)
+    :across_sheet => @stays_readable_with(label) and @misses_corners(label, ray)
+    :across_labels => true
+  }
+}
+
+fn Layout.has_room_for(self, label: Label) -> Bool {
+  clearance = if label.leader is none { sheet_clearance } else { leader_clearance }
+  @flanges.all(it => label.is_clear_of(it, clearance))
+    and @labels.all(it => label.box.is_apart(gap, it.box))
+}
+
+fn Layout.stays_readable_with(self, label: Label) -> Bool {
+  @labels.all(it => it.allows(label) and label.allows(it))
 }
 
 // A leader that passed over a corner would seem to end there.
 fn Layout.misses_corners(self, label: Label, ray: Ray) -> Bool {
-  way = ray.beyond(3_000, label)
+  way = ray.beyond(leader_tip, label)
   not @flanges.any(
-    it => way.passes_within(sheet_gap, it.from) or way.passes_within(sheet_gap, it.to)
+    it => way.passes_within(sheet_clearance, it.from) or way.passes_within(sheet_clearance, it.to)
   )
 }
 
 // Whether neither the sheet nor another label's leader comes between a label and its target.
 fn Layout.has_clear_sight(self, label: Label, ray: Ray) -> Bool {
-  (whole, outer) = (ray.beyond(0, label), ray.beyond(4_000, label))
+  (whole, outer) = (ray.beyond(0, label), ray.beyond(own_flange_reach, label))
   @flanges.all(flange => {
     is_own = flange.passes_within(gap, ray.from)
-    not flange.is_within(sheet_gap, if is_own { outer } else { whole })
+    not flange.is_within(sheet_clearance, if is_own { outer } else { whole })
   }) and not @labels.any(it => it.leader is some(leader) and leader.is_within(gap, whole))
+}
+
+// The labels that the subject at index `at` was given in one round, and the cost of their reach.
+data Placement { at: Size, labels: List<Label>, cost: Int }
+
+// One round, which places every subject afresh. `order` has their indexes.
+fn place_all(flanges: [Segment], subjects: [Subject], order: [Size]) -> List<Placement> {
+  var layout = Layout { flanges }
+  order.map(at => {
+    earlier = layout.labels.size
+    cost = layout.place(subjects[at]).cost
+    Placement { at, labels: layout.labels[earlier..], cost }
+  })
 }
 
 const max_rounds = 8
@@ -288,23 +352,19 @@ pub fn labels(part: Part) -> List<Label> {
     List.filled_by(part.flanges.size, at => Segment { from: points[at], to: points[at + 1] })
   subjects = subjects_of(part, points, flanges)
 
-  // Those that have the least choice go first. Any that then needs a leader goes first in the next
-  // round, and the best round is kept.
-  var order = List.filled_by(subjects.size, at => at).sorted_by(at => Int(subjects[at].kind))
-  var best = List<List<Label>>(), least_cost = Int.max_value()
+  // Any subject that needs a leader goes first in the next round, and the best round is kept.
+  var order = List.filled_by<Size>(subjects.size, at => at).sorted_by(at => subjects[at].kind.turn)
+  var best = List<Placement>()
   for _ in 0..max_rounds {
-    var layout = Layout { flanges }, placed = List.filled(subjects.size, List<Label>())
-    var costs = List.filled(subjects.size, 0)
-    for at in order {
-      count = layout.labels.size
-      costs[at] = layout.place(subjects[at]).cost
-      placed[at] = copy layout.labels[count..]
-    }
-
-    if costs.sum() < least_cost { (best, least_cost) = (placed, costs.sum()) }
-    if least_cost == 0 { break }
-    order.sort_by(at => -costs[at])
+    var round = place_all(flanges, subjects, order)
+    round.sort_by(it => -it.cost)
+    order = round.map(it => it.at)
+    if best.is_empty() or total_cost(round) < total_cost(best) { best = round }
+    if total_cost(best) == 0 { break }
   }
 
-  best.flat_map(it => copy it)
+  best.sort_by(it => it.at)
+  best.flat_map(it => copy it.labels)
 }
+
+fn total_cost(round: [Placement]) -> Int { round.sum(it => it.cost) }
