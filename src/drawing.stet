@@ -1,158 +1,161 @@
-// SVG pictures of a part and of the press. Their unit is a tenth of a millimeter, and their y runs
-// down.
+// Pictures of a part and of the press. Every length is in microns, and y runs up.
 import markup
-import ./geometry { BoundingBox, Point, Segment, right_angle }
+import ./geometry { BoundingBox, Point, right_angle }
 import ./judge { Fault }
 import ./labeling { Label }
 import ./machine { Obstacle, Punch, Swing }
 import ./part { Part }
 import ./press
 import ./sequence { Step }
+import ./svg
 
 const steel = "#33414f"
+const paper = "#fbfaf6"
 const top_face_color = "#e8890c"
 const hit_color = "#d62828"
+const faint_color = "#b9c0c7"
+const heading_color = "#eceae2"
 
-fn x_of(point: Point) -> Int { point.x / 100 }
+const sheet_width = 2 * machine.half_thickness
+const faint_width = 1_000
+const hit_width = 2_600
+const leader_width = 300
+const start_dot_radius = 2_800
 
-fn y_of(point: Point) -> Int { -point.y / 100 }
+// The stripe that marks the top face, and how far it is from the middle of the sheet.
+const stripe_width = 800
+const stripe_offset = 900
 
-fn path(points: [Point]) -> Text { points.map(it => "{x_of(it)},{y_of(it)}").join(" ") }
-
-fn line(points: [Point], color: Str, width: Int) -> Html {
-  """
-    <polyline points="{path(points)}" fill="none" stroke="{color}" stroke-width="{width}" stroke-linejoin="round"/>
-    """
-}
-
-// Text that's centered on a point.
-fn label(at: Point, text: Str, size: Int, color: Str = steel) -> Html {
-  """
-    <text x="{x_of(at)}" y="{y_of(at) + size / 3}" font-size="{size}" fill="{color}" text-anchor="middle">{text}</text>
-    """
-}
-
-fn document(left: Int, top: Int, width: Int, height: Int, content: [Html]) -> Html {
-  """
-    <svg xmlns="http://www.w3.org/2000/svg" viewBox="{left} {top} {width} {height}" font-family="sans-serif">
-    <rect x="{left}" y="{top}" width="{width}" height="{height}" fill="#fbfaf6"/>
-    {Html.join(content)}</svg>
-    """
-}
+// The room that a side view leaves round the sheet's corners, and round each label's middle.
+const sheet_margin = 25_000
+const label_margin_x = 10_000
+const label_margin_y = 9_000
 
 const captions = ["Lengths are in mm, and angles from flat.", "The top face is orange."]
-const caption_size = 28
+const caption_size = 2_800
+const caption_spacing = 4_000
+
+// The captions begin a little above the foot of the margin, and the picture ends further below it.
+const caption_rise = 3_000
+const footer_height = 6_000
 
 // The finished part, with each flange's length, and each bend's number and angle.
 pub fn side_view(part: Part) -> Html {
   (points, labels) = (part.side_view(), labeling.labels(part))
-  var shapes: List<Html> = [line(points, steel, 20)]
+  var shapes: List<Html> = [svg.polyline(points, steel, sheet_width)]
   for at in 0..part.flanges.size {
     // The top face looks to the left, going along the sheet.
-    top_face = points[at..at + 2].map(it => it.toward(part.direction(at) + right_angle, 900))
-    shapes.push(line(top_face, top_face_color, 8))
+    stripe =
+      points[at..at + 2].map(it => it.toward(part.direction(at) + right_angle, stripe_offset))
+    shapes.push(svg.polyline(stripe, top_face_color, stripe_width))
   }
 
   shapes.append(labels.map(draw_label))
 
-  // There's a margin round the sheet and each label. The captions go at its foot, and may be wider.
-  contents = geometry.box_around(
-    corners(
-      points.map(it => it.box(25_000, 25_000)) + labels.map(it => it.center.box(10_000, 9_000))
-    )
+  contents = box_around_all(
+    points.map(it => it.box(sheet_margin, sheet_margin))
+      + labels.map(it => it.center.box(label_margin_x, label_margin_y))
   )
 
-  caption = Point { x: (contents.low.x + contents.high.x) / 2, y: contents.low.y + 3_000 }
-  shapes.push(label(caption, captions[0], caption_size))
-  shapes.push(label(caption.toward(-right_angle, 4_000), captions[1], caption_size))
+  first_line = Point { x: (contents.low.x + contents.high.x) / 2, y: contents.low.y + caption_rise }
+  for at, caption in captions {
+    center = Point { ..first_line, y: first_line.y - at * caption_spacing }
+    shapes.push(svg.text(center, caption, caption_size, steel))
+  }
 
-  widest = labeling.text_box(caption, captions[0], caption_size * 100)
-  view = geometry.box_around(corners([contents, widest]))
-  (left, top) = (x_of(view.low), y_of(view.high))
-  document(left, top, x_of(view.high) - left, y_of(view.low) - top + 60, shapes)
+  // The first caption is the longer, and may be wider than the part.
+  var view = box_around_all([contents, labeling.text_box(first_line, captions[0], caption_size)])
+  view.low.y -= footer_height
+  svg.document(view, paper, shapes)
 }
 
-fn corners(boxes: [BoundingBox]) -> List<Point> { boxes.flat_map(it => [it.low, it.high]) }
+fn box_around_all(boxes: [BoundingBox]) -> BoundingBox {
+  geometry.box_around(boxes.flat_map(it => [it.low, it.high]))
+}
 
-fn draw_label(placed: Label) -> Html {
-  (center, size) = (placed.center, placed.kind.size / 100)
+fn draw_label(label: Label) -> Html {
   var shapes = List<Html>()
-  if placed.leader is some(Segment { from, to }) {
-    shapes.push("""
-      <line x1="{x_of(from)}" y1="{y_of(from)}" x2="{x_of(to)}" y2="{y_of(to)}" stroke="{steel}" stroke-width="3"/>
-      """)
+  if label.leader is some(leader) { shapes.push(svg.line(leader, steel, leader_width)) }
+
+  is_disc = label.kind is :disc
+  if is_disc {
+    shapes.push(svg.circle(label.center, labeling.disc_radius, steel))
   }
 
-  if placed.kind is :disc {
-    shapes.push("""
-      <circle cx="{x_of(center)}" cy="{y_of(center)}" r="{labeling.disc_radius / 100}" fill="{steel}"/>
-      """)
-  }
-
-  shapes.push(label(center, placed.text, size, if placed.kind is :disc { "white" } else { steel }))
+  shapes.push(
+    svg.text(label.center, label.text, label.kind.size, if is_disc { "white" } else { steel })
+  )
   Html.join(shapes)
 }
 
-// Each panel has a window on the press, with two lines of text above it.
-const panel_size = 4_000
+// The press is shown in panels, each of which has a square cell of a grid.
+const cell_size = 400_000
+const cell_padding = 5_000
 const panels_per_row = 3
 
+// A panel's own coordinates. It has a heading of two lines, over a window on the press.
+const panel_box = BoundingBox {
+  low: Point { x: -180_000, y: -160_000 },
+  high: Point { x: 240_000, y: 260_000 },
+}
+
+const heading_foot = 214_000
+const heading_box = BoundingBox { ..panel_box, low: Point { ..panel_box.low, y: heading_foot } }
+const window_box = BoundingBox { ..panel_box, high: Point { ..panel_box.high, y: heading_foot } }
+
+const title_center = Point { x: (panel_box.low.x + panel_box.high.x) / 2, y: 247_000 }
+const note_center = Point { ..title_center, y: 228_000 }
+const heading_text_size = 13_000
+
 fn panels(contents: [Html]) -> Html {
+  (half_cell, half_panel) = (cell_size / 2, cell_size / 2 - cell_padding)
   var placed = List<Html>()
   for at, content in contents {
-    (x, y) = (at % panels_per_row * panel_size, at / panels_per_row * panel_size)
-    placed.push("""
-      <svg x="{x + 50}" y="{y + 50}" width="{panel_size - 100}" height="{panel_size - 100}" viewBox="-1800 -2600 4200 4200">
-      {content}</svg>
-      """)
+    (column, row) = (at % panels_per_row, at / panels_per_row)
+    center = Point { x: column * cell_size + half_cell, y: -row * cell_size - half_cell }
+    placed.push(svg.inset(center.box(half_panel, half_panel), panel_box, content))
   }
 
-  width = min(contents.size, panels_per_row) * panel_size
-  document(0, 0, width, contents.size.ceil_div(panels_per_row) * panel_size, placed)
+  (columns, rows) = (min(contents.size, panels_per_row), contents.size.ceil_div(panels_per_row))
+  grid = BoundingBox {
+    low: Point { x: 0, y: -rows * cell_size },
+    high: Point { x: columns * cell_size, y: 0 },
+  }
+
+  svg.document(grid, paper, placed)
 }
 
 fn panel(scene: Html, title: Str, note: Str, note_color: Str = steel) -> Html {
   """
-    <rect x="-1800" y="-2600" width="4200" height="4200" fill="white"/>
+    {svg.rectangle(panel_box, "white")}
     {scene}
-    <rect x="-1800" y="-2600" width="4200" height="460" fill="#eceae2"/>
-    {label(Point { x: 30_000, y: 247_000 }, title, 130)}{label(Point { x: 30_000, y: 228_000 }, note, 130, note_color)}
+    {svg.rectangle(heading_box, heading_color)}
+    {svg.text(title_center, title, heading_text_size, steel)}{svg.text(note_center, note, heading_text_size, note_color)}
     """
 }
 
-// From the frame to a little further in front.
-const usual_view: List<Point> = [
-  Point { x: -170_000, y: -150_000 },
-  Point { x: 230_000, y: 204_000 },
-]
-
-const view_margin = 100
+// From the frame to a little further in front. With its margin, it just fills the window.
+const view_margin = 10_000
+const usual_view = window_box.grown_by(-view_margin)
 
 // Shows the usual view, or draws the shapes smaller if it takes more to show all of `sheet`.
 fn window(shapes: [Html], sheet: [Point] = []) -> Html {
-  box = geometry.box_around(usual_view + sheet)
-  (left, right) = (x_of(box.low) - view_margin, x_of(box.high) + view_margin)
-  (top, bottom) = (y_of(box.high) - view_margin, y_of(box.low) + view_margin)
-  """
-    <svg x="-1800" y="-2140" width="4200" height="3740" viewBox="{left} {top} {right - left} {bottom - top}">
-    {Html.join(shapes)}</svg>
-    """
+  view = geometry.box_around([usual_view.low, usual_view.high] + sheet).grown_by(view_margin)
+  svg.inset(window_box, view, Html.join(shapes))
 }
 
 fn tool_shape(obstacle: Obstacle) -> Html {
-  color = if obstacle.tool is :punch | :die { "#8fb0cf" } else { "#d3d9df" }
-  """
-    <polygon points="{path(obstacle.outline)}" fill="{color}"/>
-    """
+  svg.polygon(obstacle.outline, if obstacle.tool is :punch | :die { "#8fb0cf" } else { "#d3d9df" })
 }
 
-// The press with each of its punches.
-pub fn machine_view() -> Html {
-  panels(Punch.all.map(punch => {
-    tools = window(machine.obstacles(punch, 0).map(tool_shape))
-    panel(tools, "The {punch.name} punch", "The operator stands on the right.")
-  }))
+// The press with each of its punches. It never changes, so it's drawn as the program is built.
+pub const machine_view = panels(Punch.all.map(punch_panel))
+
+fn punch_panel(punch: Punch) -> Html {
+  panel(idle_press(punch), "The {punch.name} punch", "The operator stands on the right.")
 }
+
+fn idle_press(punch: Punch) -> Html { window(machine.obstacles(punch, 0).map(tool_shape)) }
 
 // A panel for each step, up to the first that fails.
 pub fn swings(part: Part, steps: [Step]) -> Html {
@@ -168,7 +171,7 @@ pub fn swings(part: Part, steps: [Step]) -> Html {
 
 fn step_panel(part: Part, earlier: [Step], step: Step, fault: Fault?) -> Html {
   title = "{earlier.size + 1}. Bend {step.bend}, {step.up.name} up, {step.into_machine.name} in, {step.punch.name} punch"
-  idle = window(machine.obstacles(step.punch, 0).map(tool_shape))
+  idle = idle_press(step.punch)
   match fault {
     none => panel(scene(part, earlier, step, part.bends[step.bend - 1].abs()), title, "Clear")
     some(:strike(strike)) => {
@@ -191,8 +194,8 @@ fn scene(part: Part, earlier: [Step], step: Step, swing: Swing) -> Html {
   sheet = press.profile(part, earlier, step, swing)
   began = press.profile(part, earlier, step, 0)
   var shapes = machine.obstacles(step.punch, swing).map(tool_shape)
-  shapes.push(line(began, "#b9c0c7", 10))
-  shapes.push(line(sheet, steel, 20))
+  shapes.push(svg.polyline(began, faint_color, faint_width))
+  shapes.push(svg.polyline(sheet, steel, sheet_width))
   for collision in press.collisions_at(part, earlier, step, swing) {
     flanges: List<Int> = match collision {
       :with_tool(flange, _) => [flange]
@@ -200,10 +203,10 @@ fn scene(part: Part, earlier: [Step], step: Step, swing: Swing) -> Html {
     }
 
     for flange in flanges {
-      shapes.push(line(sheet[flange - 1..flange + 1], hit_color, 26))
+      shapes.push(svg.polyline(sheet[flange - 1..flange + 1], hit_color, hit_width))
     }
   }
 
-  shapes.push("<circle cx='{x_of(sheet[0])}' cy='{y_of(sheet[0])}' r='28' fill='{steel}'/>")
+  shapes.push(svg.dot(sheet[0], start_dot_radius, steel))
   window(shapes, sheet + began)
 }

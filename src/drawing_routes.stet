@@ -11,7 +11,7 @@ import ./unsaved
 
 pub fn add_routes(edit router: http.Router<Text>) {
   router.read("GET /parts/:day/side-view.svg", side_view)
-  router.read("GET /machine.svg", (_: Anyone) => svg(drawing.machine_view()))
+  router.read("GET /machine.svg", (_: Anyone) => svg(drawing.machine_view))
 
   // allow(mass-assignment): the steps are only drawn.
   router.read("POST /parts/:day/swings.svg", swings)

@@ -93,6 +93,13 @@ pub fn Segment.box(self) -> BoundingBox {
   }
 }
 
+pub fn BoundingBox.grown_by(self, margin: Microns) -> BoundingBox {
+  BoundingBox {
+    low: Point { x: @low.x - margin, y: @low.y - margin },
+    high: Point { x: @high.x + margin, y: @high.y + margin },
+  }
+}
+
 // It's 0 from inside the box.
 pub fn Point.distance_to_box(self, box: BoundingBox) -> Int {
   @distance_to(Point { x: @x.clamp(box.low.x, box.high.x), y: @y.clamp(box.low.y, box.high.y) })

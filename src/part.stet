@@ -44,6 +44,7 @@ pub fn Part.side_view(self) -> List<Point> {
   claim never panics
 
   var points: List<Point> = [Point { x: 0, y: 0 }]
+  points.reserve(@flanges.size)
   for at, length in @flanges {
     invariant points.size == at + 1
     invariant max(points[at].x.abs(), points[at].y.abs()) <= @flanges[..at].sum() * microns_per_mm
