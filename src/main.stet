@@ -20,6 +20,7 @@ import ./part_routes
 import ./play_routes
 import ./privacy
 import ./publishing
+import ./saved_parts
 import ./schedule_routes
 import ./state { database }
 
@@ -45,7 +46,7 @@ fn error_reply(request: http.Request, failure: error.Error) -> http.Response {
 // HOSTS lists the names that the server answers to, DATA is the folder for its data, SHOP_ZONE
 // says when it's morning, and INSTRUCTOR_KEY lets the instructor in.
 fn main() {
-  claim before http.serve { publishing.check_saved_parts returned _ }
+  claim before http.serve { saved_parts.check returned _ }
 
   system.private_file_modes()  // so that this machine's other users can't read what it saves
   host = settings.host("HOST") else "127.0.0.1"
@@ -67,7 +68,7 @@ fn main() {
   // Check the settings first, since opening the data may upgrade it, and that can't be undone.
   http_config.validate(host)
   with saved_state.Store = database.open(store_options), settings.Given = settings.give(shop_zone) {
-    publishing.check_saved_parts(database.state())
+    saved_parts.check(database.state())
 
     // If this fails, as on a full disk, what's stored can still be served. A job tries again.
     database.change(rules.no_caller(), publishing.prepare) catch e {

@@ -1,22 +1,18 @@
 // Has a puzzle ready for each morning, and closes it the next.
-import error
 import random
 import settings
-import time { Date, TimeOfDay }
-import zone { LocalTime, Zone }
+import time { Date }
+import zone { Zone }
 import server/http
 import server/jobs
 import server/saved_state { Tx }
 import ./booking { Booking }
 import ./designer { BendCount }
-import ./judge
 import ./part { Part }
 import ./puzzle { Puzzle }
-import ./sequence
+import ./shop_clock { day_after, morning, shop_day }
 import ./solver
 import ./state { State, database }
-
-const opening_time = TimeOfDay { hour: 6, minute: 0, second: 0, ms: 0 }
 
 pub fn add_jobs(edit router: http.Router<Text>) {
   router.background(() => jobs.every(database, "prepare puzzles", 1h, prepare))
@@ -106,41 +102,6 @@ fn puzzle_for(state: State, day: Date, opens: Moment, closes: Moment) -> Puzzle 
   }
 }
 
-// Saved parts were checked by the build that saved them, whose tools may have been different. A
-// part can't be changed, so a build that would spoil one has to fail before it serves anything.
-pub fn check_saved_parts(state: State) {
-  claim every day: Date {
-    if succeeds and state.puzzles.row(day) is some(puzzle) { puzzle.has_checked_solution() }
-  }
-
-  claim every day: Date {
-    if succeeds and state.bookings.row(day) is some(booking) { booking.has_checked_solution() }
-  }
-
-  for row in state.bookings.all() {
-    if not row.value().has_checked_solution() {
-      fail error.other("this build fails the booking for {row.key()}. Have the tools changed?")
-    }
-  }
-
-  for row in state.puzzles.all() {
-    (day, puzzle) = (row.key(), row.value())
-    if not puzzle.has_checked_solution() {
-      fail error.other("this build fails the saved solution of {day}. Have the tools changed?")
-    }
-
-    // Searching every old part again would make each start slower than the last.
-    if not puzzle.is_closed and finds_better_than_par(puzzle) {
-      fail error.other("this build beats the saved par of {day}. Have the tools changed?")
-    }
-  }
-}
-
-fn finds_better_than_par(puzzle: Puzzle) -> Bool {
-  steps = (solver.propose(puzzle.part) else return false).steps
-  sequence.score(steps) < puzzle.par() and judge.verdict(puzzle.part, steps) is :formed
-}
-
 fn close(edit state: State, edit tx: Tx, day: Date) {
   puzzle = state.puzzles.get(day) else panic("a row that's due is there")
 
@@ -155,21 +116,4 @@ fn bend_count(day: Date) -> BendCount {
     3 | 4 => 5
     else => 6
   }
-}
-
-fn morning(shop_zone: Zone, day: Date) -> Moment {
-  match shop_zone.to_moment(LocalTime { date: day, time: opening_time }) {
-    :unique(moment) | :ambiguous(moment, _) | :skipped(_, moment) => moment
-  }
-}
-
-// The day whose morning was the latest.
-pub fn shop_day(shop_zone: Zone, now: Moment) -> Date {
-  date = shop_zone.to_local(now).date
-  if now >= morning(shop_zone, date) { return date }
-  date.plus_days(-1) else panic("the clock is past the year 0")
-}
-
-fn day_after(day: Date) -> Date {
-  day.plus_days(1) else panic("the clock is before the year 9999")
 }

@@ -1,79 +1,4 @@
-import tzdata
-import ./designer { Design }
-import ./samples { deep_channel, march, step, zed_booking }
-import ./sequence { Step }
-import ./booking { Booking }
-
-fn moment(text: Str) -> Moment { time.parse(text) else panic("that's a time") }
-
-fn berlin() -> Zone { tzdata.load("Europe/Berlin") else panic("that's a zone") }
-
-test "a day runs from one morning to the next, by the shop's clock" {
-  expect "{shop_day(berlin(), moment("2027-03-01T04:59:59Z"))}" == "2027-02-28"
-  expect "{shop_day(berlin(), moment("2027-03-01T05:00:00Z"))}" == "2027-03-01"
-  expect "{shop_day(berlin(), moment("2027-03-01T23:30:00Z"))}" == "2027-03-01"
-}
-
-test "the day on which the clocks go forward is an hour short" {
-  saturday = shop_day(berlin(), moment("2027-03-27T12:00:00Z"))
-  expect morning(berlin(), day_after(saturday)) - morning(berlin(), saturday) == 23h
-}
-
-test "every hour of a year is in its day" {
-  shop_zone = tzdata.load(each("UTC", "America/Santiago", "Pacific/Kiritimati", "Asia/Kathmandu"))
-    else panic("that's a zone")
-  for hours in 0..366 * 24 {
-    now = moment("2027-01-01T00:00:00Z") + 1h * hours
-    day = shop_day(shop_zone, now)
-    expect morning(shop_zone, day) <= now < morning(shop_zone, day_after(day))
-  }
-}
-
-// Three days of channels, the second of which was saved with `solution`.
-fn saved_channels(solution: [Step], is_closed: Bool) -> State {
-  var state = State {}
-  for number in 1..=3 {
-    day = march(number)
-    design = Design {
-      part: deep_channel(),
-      solution: if number == 2 { solution } else { best_channel() },
-    }
-
-    puzzle = Puzzle(design, day.start_of_day(), day.start_of_day() + 24h)
-    state.puzzles.insert(day, if is_closed { puzzle.closed() } else { puzzle })
-  }
-
-  state
-}
-
-fn best_channel() -> List<Step> {
-  [step(1, :top, :end, :gooseneck), step(2, :top, :end, :gooseneck)]
-}
-
-test "saved parts are accepted only if their solutions still make them" {
-  is_closed = each(false, true)
-  expect check_saved_parts(State {}) succeeds
-  expect check_saved_parts(saved_channels(best_channel(), is_closed)) succeeds
-
-  // This would have passed with a thinner punch.
-  expect check_saved_parts(saved_channels([step(1), step(2)], is_closed)) fails error.Error { .. }
-}
-
-test "a saved par that can now be beaten is refused, unless its day is over" {
-  wasteful = [step(1, :top, :end), step(2, :top, :end, :gooseneck)]
-  expect check_saved_parts(saved_channels(wasteful, is_closed: false)) fails error.Error { .. }
-  expect check_saved_parts(saved_channels(wasteful, is_closed: true)) succeeds
-}
-
-test "a saved booking is accepted only if its solution still makes it" {
-  var state = State {}
-  state.bookings.insert(march(9), zed_booking())
-  expect check_saved_parts(state) succeeds
-
-  state.bookings.insert(march(10), Booking { ..zed_booking(), solution: [step(1), step(2)] })
-
-  expect check_saved_parts(state) fails error.Error { .. }
-}
+import ./samples { berlin, march, moment, zed_booking }
 
 test "booked days get their puzzles a day ahead, or closed if they were missed"
     with settings.Given = settings.give(berlin()) {

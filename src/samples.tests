@@ -1,5 +1,7 @@
-// Days, parts and steps that several modules' tests share.
+// Times, parts and steps that several modules' tests share.
 import time { Date }
+import tzdata
+import zone { Zone }
 import ./booking { Booking }
 import ./judge
 import ./machine { Punch }
@@ -7,6 +9,10 @@ import ./part { Part }
 import ./sequence { BendNumber, Face, SheetEnd, Step }
 
 pub fn march(number: Int) -> Date { Date.of(2027, 3, number) else panic("that's a date") }
+
+pub fn moment(text: Str) -> Moment { time.parse(text) else panic("that's a time") }
+
+pub fn berlin() -> Zone { tzdata.load("Europe/Berlin") else panic("that's a zone") }
 
 pub fn step(
   bend: BendNumber,

@@ -7,17 +7,11 @@ import ./booking { Booking, Lesson, Title }
 import ./instructor
 import ./part { Part }
 import ./publishing
+import ./shop_clock { ShopTime }
 import ./solver { Findings }
 import ./state { State }
 
 const max_days_ahead = 90
-
-// `today` is the day whose morning was the latest, by the shop's clock.
-pub data ShopTime { now: Moment, today: Date }
-
-pub fn ShopTime.new(shop_zone: Zone, now: Moment) -> ShopTime {
-  ShopTime { now, today: publishing.shop_day(shop_zone, now) }
-}
 
 // A puzzle has its own morning, which may be that of an earlier SHOP_ZONE.
 fn has_begun(state: State, day: Date, time: ShopTime) -> Bool {

@@ -12,8 +12,9 @@ import ./drawing
 import ./drawing_routes
 import ./instructor
 import ./part { Part }
-import ./schedule { ShopTime }
+import ./schedule
 import ./sequence { Score, Step }
+import ./shop_clock { ShopTime }
 import ./solver
 import ./state { database }
 import ./unsaved
