@@ -16,14 +16,21 @@ pub fn add_routes(edit router: http.Router<Text>) {
     group.write("POST /login", log_in)
     group.write("DELETE /me", leave)
   })
+}
 
+// Deletes a player's entries, a moment after they leave.
+pub fn add_jobs(edit router: http.Router<Text>) {
   members.on_removed(edit router, database, State.remove_member)
 }
 
-// server/members limits these two itself.
+// `join` and `log_in` take `NoLimit`, since server/members limits their callers itself.
 fn join(_: Anyone<NoLimit>, request: Request) -> Response {
   check_new_name(members.login_in(request, "name").name)
   members.sign_up_by_name(request, database)
+}
+
+fn log_in(_: Anyone<NoLimit>, request: Request) -> Response {
+  members.log_in_by_name(request, database)
 }
 
 // Many of their letters look the same.
@@ -39,10 +46,6 @@ fn check_new_name(name: Str) {
   if name.equals_no_case_ascii("instructor") {
     fail error.conflict("that's already taken", code: "taken")
   }
-}
-
-fn log_in(_: Anyone<NoLimit>, request: Request) -> Response {
-  members.log_in_by_name(request, database)
 }
 
 fn log_out(caller: SignedIn<Text>, request: Request) -> Response {

@@ -41,8 +41,9 @@ default Health = Saves {}
 
 pub fn add_routes(edit router: http.Router<Text>) {
   router.health("/healthz", () => Health.are_working(Clock.monotonic()))
-  router.background(keep_trying)
 }
+
+pub fn add_jobs(edit router: http.Router<Text>) { router.background(keep_trying) }
 
 // Pass this every failure that a request ends with. A 503 that may only mean that the server is
 // busy is left to the next trial.

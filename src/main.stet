@@ -24,14 +24,24 @@ import ./saved_parts
 import ./schedule_routes
 import ./state { database }
 
-pub fn add_routes(edit router: http.Router<Text>) {
+fn add_routes(edit router: http.Router<Text>) {
   accounts.add_routes(edit router)
   part_routes.add_routes(edit router)
   play_routes.add_routes(edit router)
   drawing_routes.add_routes(edit router)
   schedule_routes.add_routes(edit router)
-  publishing.add_jobs(edit router)
   health.add_routes(edit router)
+}
+
+fn add_jobs(edit router: http.Router<Text>) {
+  accounts.add_jobs(edit router)
+  publishing.add_jobs(edit router)
+  health.add_jobs(edit router)
+}
+
+pub fn add_routes_and_jobs(edit router: http.Router<Text>) {
+  add_routes(edit router)
+  add_jobs(edit router)
 }
 
 pub fn sign_in(access: instructor.Access, request: http.SignInRequest) -> auth.SignIn<Text> {
@@ -84,7 +94,7 @@ fn main() {
         http_config,
         request => sign_in(access, request),
         error_reply,
-        add_routes,
+        add_routes_and_jobs,
         store: database.upkeep(),
       )
     })

@@ -1,4 +1,6 @@
-// The routes by which players try a sequence, and see how they rank.
+// The routes by which players try a sequence, and see how they rank. None needs
+// `unsaved.settled_now`: an attempt is a write, and so already sees a booking that's still being
+// saved, and the others show nothing of the part.
 import error
 import format
 import json { Json }

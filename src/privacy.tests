@@ -100,7 +100,7 @@ fn main_with_foreman() {
       it => main.sign_in(access, it),
       http.coded_errors,
       router => {
-        main.add_routes(edit router)
+        main.add_routes_and_jobs(edit router)
         router.write("POST /planted", plant)
         router.read("GET /planted", show_planted)
       },

@@ -476,6 +476,26 @@ test "a change that's still being saved at six doesn't show one part and then an
   })
 }
 
+test "an attempt is judged on the part that's still being saved at six" {
+  with_server(() => {
+    ann = sign_up("ann")
+    book_tray()
+    wait_until("03-02T05:59:59")
+
+    scenarios.set_disk_fault(:slow(3s))
+    (rebooked, at_six) = tasks.all(
+      () => put_part("03-02", angle),
+      () => {
+        wait(1.5s)
+        attempt(ann, [step(1)])
+      },
+    )
+
+    // One step would leave the tray unfinished.
+    expect rebooked.status() == 200 and at_six.text_at("outcome") == "formed"
+  })
+}
+
 test "of days that are booked at once with one part, only one gets it" {
   with_server(() => {
     (ann, dates) = (sign_up("ann"), ["03-02", "03-03", "03-04"])

@@ -39,6 +39,10 @@ pub fn while_changing<R>(day: Date, write: fn() -> R fails error.Error) -> R {
 
 // The time, once the parts that are published by then can no longer change. Read the state after
 // this. A change that begins later will find that their days have begun.
+//
+// Any read that shows a part needs this. A write doesn't, since it comes after each change that has
+// been accepted, saved or not. Nor does a read that shows just a day's hours and entries, which a
+// booking never changes.
 pub fn settled_now() -> Moment {
   now = Clock.now()
   is_settled = change_ended.wait_until(forever, () => {
