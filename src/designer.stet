@@ -46,7 +46,7 @@ fn is_a_puzzle(part: Part, proposal: solver.Proposal) -> Bool {
   for count in 1..=part.bends.size { all_orders *= count }
 
   order = proposal.steps.map(it => it.bend)
-  4 * proposal.open_orders <= all_orders
+  4 * proposal.max_working_orders <= all_orders
     and not order.is_sorted()
     and not order.reversed().is_sorted()
 }

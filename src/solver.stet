@@ -13,17 +13,21 @@ import ./sequence { BendNumber, BendSet, Score, SheetEnd, Step, bends_of, is_as_
 
 const degrees_between_looks = 30
 
+// A quick search passes every sound step and perhaps others, and an exact one just the sound steps.
 type Care = quick | exact
 
-// `open_orders` is how many orders of the bends looked possible, with some facings and punches.
-pub data Proposal { steps: List<Step>, open_orders: Int }
+// No more than `max_working_orders` orders of the bends make the part, with any facings and
+// punches. It counts those that a search passed, so after an exact search it's the true number.
+pub data Proposal { steps: List<Step>, max_working_orders: Int }
 
-type Route { steps: List<Step>, score: Score }
+// A way to make some or all of the bends.
+type Plan { steps: List<Step>, score: Score }
   claim @score == sequence.score(@steps)
 
 // What's known about having made one set of bends. The sheet's shape doesn't depend on their order,
-// so all that matters of a route here is its score and its last setup.
-data Stage { routes: List<Route> = [], orders: Int = 0 }
+// so all that matters of a plan here is its score and its last setup. `max_working_orders` is as in
+// a Proposal, but for just these bends.
+data Stage { plans: List<Plan> = [], max_working_orders: Int = 0 }
 
 // No sequence that makes the part has a better score.
 pub spec fn is_unbeatable(part: Part, par: Score) -> Bool {
@@ -38,7 +42,7 @@ spec fn is_clear(part: Part, steps: [Step]) -> Bool {
 }
 
 // `steps` is a best solution, or if there's none, a longest sequence that's clear. `working_orders`
-// is how many orders of the bends make the part, with some facings and punches.
+// is exactly how many orders of the bends make the part, with some facings and punches.
 pub type Findings {
   pub readonly part: Part,
   pub readonly steps: List<Step>,
@@ -70,37 +74,30 @@ pub fn check(part: Part) -> Findings {
   claim result.part == part
 
   stages = search(part, :exact)
-  finished = stages[stages.size - 1]
-  best = finished.routes.min_by(it => it.score)
-  steps = if best is some(route) { route.steps } else { longest_route(stages) }
+  best = best_solution(part, stages)
+  steps = best?.steps else longest_plan(stages)
   proof size_is_count(part, steps)
   prove every rival: List<Step> {
     if is_clear(part, rival) { rival.size <= steps.size }
   } by {
     start_is_matched(part, stages, rival, rival.size)
-    size_is_count(part, stages[bends_of(rival)].routes[0].steps)
+    size_is_count(part, stages[bends_of(rival)].plans[0].steps)
     count_is_at_most_all(part, bends_of(rival))
   }
 
-  prove every rival: List<Step> {
-    if judge.verdict(part, rival) returns :formed { is_matched(finished.routes, rival) }
-  } by {
-    finish_is_matched(part, stages, rival)
-  }
-
-  Findings { part, steps, working_orders: finished.orders }
+  Findings { part, steps, working_orders: best?.max_working_orders else 0 }
 }
 
-fn longest_route(stages: [Stage]) -> List<Step> {
-  claim result.is_empty() or any stage in stages { stage.routes.first()?.steps == some(result) }
+fn longest_plan(stages: [Stage]) -> List<Step> {
+  claim result.is_empty() or any stage in stages { stage.plans.first()?.steps == some(result) }
   claim every stage in stages {
-    if stage.routes.first() is some(route) { route.steps.size <= result.size }
+    if stage.plans.first() is some(plan) { plan.steps.size <= result.size }
   }
 
   var longest = List<Step>()
   for stage in stages {
-    route = stage.routes.first() else continue
-    if route.steps.size > longest.size { longest = route.steps }
+    plan = stage.plans.first() else continue
+    if plan.steps.size > longest.size { longest = plan.steps }
   }
 
   longest
@@ -113,33 +110,48 @@ pub fn propose(part: Part) -> Proposal? {
     if judge.verdict(part, rival) returns :formed { result is not none }
   }
 
-  stages = search(part, :quick)
+  best_solution(part, search(part, :quick))
+}
+
+// The best of the plans that make every bend, if the search found any.
+fn best_solution(part: Part, stages: [Stage]) -> Proposal? {
+  proved require is_searched(part, stages)
+  claim if result is some(best) {
+    is_unbeatable(part, sequence.score(best.steps))
+      and any plan in stages[stages.size - 1].plans { plan.steps == best.steps }
+  }
+
+  claim (result is none) == stages[stages.size - 1].plans.is_empty()
+  claim every rival: List<Step> {
+    if judge.verdict(part, rival) returns :formed { result is not none }
+  }
+
+  finished = stages[stages.size - 1]
   prove every rival: List<Step> {
-    if judge.verdict(part, rival) returns :formed {
-      is_matched(stages[stages.size - 1].routes, rival)
-    }
+    if judge.verdict(part, rival) returns :formed { is_matched(finished.plans, rival) }
   } by {
     finish_is_matched(part, stages, rival)
   }
 
-  finished = stages[stages.size - 1]
-  best = try finished.routes.min_by(it => it.score)
-  Proposal { steps: best.steps, open_orders: finished.orders }
+  best = try finished.plans.min_by(it => it.score)
+  Proposal { steps: best.steps, max_working_orders: finished.max_working_orders }
 }
 
 fn search(part: Part, care: Care) -> List<Stage> {
-  claim is_in_order(part, result)
-  claim every made in 0..result.size - 1 { is_explored(part, result, made) }
-  claim care is :quick or has_clear_routes(part, result)
+  claim is_searched(part, result)
+  claim care is :quick or has_clear_plans(part, result)
 
   // A stage's index is the set of bends that are made.
   var stages = List.filled(1 << part.bends.size, Stage {})
-  stages[0] = Stage { routes: [Route { steps: [], score: sequence.score([]) }], orders: 1 }
+  stages[0] = Stage {
+    plans: [Plan { steps: [], score: sequence.score([]) }],
+    max_working_orders: 1,
+  }
 
   for made in 0..stages.size - 1 {
     invariant is_in_order(part, stages)
     invariant every done in 0..made { is_explored(part, stages, done) }
-    invariant care is :quick or has_clear_routes(part, stages)
+    invariant care is :quick or has_clear_plans(part, stages)
 
     explore(part, edit stages, made, care)
   }
@@ -147,19 +159,19 @@ fn search(part: Part, care: Care) -> List<Stage> {
   stages
 }
 
-// Takes every step that looks possible from one stage to a later one.
+// Takes every step that passes from one stage to a later one.
 fn explore(part: Part, edit stages: List<Stage>, made: BendSet, care: Care) {
   proved require is_in_order(part, stages) and made < stages.size
   claim is_in_order(part, stages) and only_adds_after(old stages, stages, made)
   claim is_explored(part, stages, made)
-  claim if care is :exact and has_clear_routes(part, old stages) { has_clear_routes(part, stages) }
+  claim if care is :exact and has_clear_plans(part, old stages) { has_clear_plans(part, stages) }
 
   stage = copy stages[made]
-  earlier = (stage.routes.first() else return).steps
+  earlier = (stage.plans.first() else return).steps
   for bend in 1..part.bends.size + 1 {
     invariant is_in_order(part, stages) and only_adds_after(old stages, stages, made)
-    invariant if care is :exact and has_clear_routes(part, old stages) {
-      has_clear_routes(part, stages)
+    invariant if care is :exact and has_clear_plans(part, old stages) {
+      has_clear_plans(part, stages)
     }
 
     invariant every step: Step {
@@ -170,21 +182,22 @@ fn explore(part: Part, edit stages: List<Stage>, made: BendSet, care: Care) {
     if next == made { continue }
 
     proof stays_in_the_part(part, made, bend)
-    steps = likely_steps(part, earlier, bend, care)
-    prove every route in stage.routes {
+    steps = passing_steps(part, earlier, bend, care)
+    prove every plan in stage.plans {
       every step in steps {
-        if care is :exact and is_clear(part, route.steps) { is_clear(part, route.steps + [step]) }
+        if care is :exact and is_clear(part, plan.steps) { is_clear(part, plan.steps + [step]) }
       }
     } by {
-      stays_clear(part, route.steps, earlier, step)
+      stays_clear(part, plan.steps, earlier, step)
     }
 
-    if not steps.is_empty() { stages[next].orders += stage.orders }
-    stages[next].routes.append(steps.map(step => best_route_through(stage.routes, step)))
+    if not steps.is_empty() { stages[next].max_working_orders += stage.max_working_orders }
+    stages[next].plans.append(steps.map(step => best_plan_through(stage.plans, step)))
   }
 }
 
-fn likely_steps(part: Part, earlier: [Step], bend: BendNumber, care: Care) -> List<Step> {
+// The ways to make the bend that pass, when they're tried with this much care.
+fn passing_steps(part: Part, earlier: [Step], bend: BendNumber, care: Care) -> List<Step> {
   require bend <= part.bends.size
   claim every step in result { step.bend == bend }
   claim care is :quick or every step in result { is_sound(part, earlier, step) }
@@ -217,17 +230,17 @@ fn looks_clear(part: Part, earlier: [Step], step: Step) -> Bool {
   false
 }
 
-fn best_route_through(routes: [Route], step: Step) -> Route {
-  claim any route in routes { result.steps == route.steps + [step] }
-  claim every route in routes { continues_as_well(result, route, step) }
+fn best_plan_through(plans: [Plan], step: Step) -> Plan {
+  claim any plan in plans { result.steps == plan.steps + [step] }
+  claim every plan in plans { continues_as_well(result, plan, step) }
 
-  route = routes.min_by(it => it.score_with(step)) else panic("a stage that's reached has a route")
-  steps = route.steps + [step]
+  plan = plans.min_by(it => it.score_with(step)) else panic("a stage that's reached has a plan")
+  steps = plan.steps + [step]
   proof score_grows(steps)
-  Route { steps, score: route.score_with(step) }
+  Plan { steps, score: plan.score_with(step) }
 }
 
-fn Route.score_with(self, step: Step) -> Score {
+fn Plan.score_with(self, step: Step) -> Score {
   claim result.flips == @score.flips + flips_after(@steps.last(), step)
   claim result.tool_changes == @score.tool_changes + tool_changes_after(@steps.last(), step)
 

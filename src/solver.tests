@@ -4,7 +4,7 @@ import ./samples { all_solutions, clear_steps, deep_channel, zed }
 
 test "a channel needs only the gooseneck, and a zed needs one flip" {
   channel = propose(deep_channel()) else panic("a channel can be made")
-  expect channel.steps.all(it => it.punch is :gooseneck) and channel.open_orders == 2
+  expect channel.steps.all(it => it.punch is :gooseneck) and channel.max_working_orders == 2
   expect sequence.score(channel.steps) == Score { flips: 0, tool_changes: 0 }
 
   steps = (propose(zed()) else panic("a zed can be made")).steps
@@ -32,7 +32,7 @@ test "agrees with trying every sequence" {
     }
 
     orders = Set.of(solutions.map(steps => steps.map(it => it.bend)))
-    expect proposal.open_orders >= orders.size
+    expect proposal.max_working_orders >= orders.size
     expect solutions.all(steps => sequence.score(proposal.steps) <= sequence.score(steps))
     if solutions.has(proposal.steps) { compared += 1 }
   }

@@ -1,5 +1,5 @@
 // Why the search misses no better sequence. Each start of a sequence that the judge passes is
-// matched by a route with the same bends and the same last step, whose score is as good.
+// matched by a plan with the same bends and the same last step, whose score is as good.
 part of solver
 
 spec fn flips_after(last: Step?, next: Step) -> Int {
@@ -14,50 +14,54 @@ spec fn tool_changes_after(last: Step?, next: Step) -> Int {
   if last is some(it) and it.punch != next.punch { 1 } else { 0 }
 }
 
-// `later` ends with `step`, and is as good as taking that after `route`.
-spec fn continues_as_well(later: Route, route: Route, step: Step) -> Bool {
-  flips = route.score.flips + flips_after(route.steps.last(), step)
-  tool_changes = route.score.tool_changes + tool_changes_after(route.steps.last(), step)
+// `later` ends with `step`, and is as good as taking that after `plan`.
+spec fn continues_as_well(later: Plan, plan: Plan, step: Step) -> Bool {
+  flips = plan.score.flips + flips_after(plan.steps.last(), step)
+  tool_changes = plan.score.tool_changes + tool_changes_after(plan.steps.last(), step)
   later.steps.last() == some(step)
     and (later.score.flips < flips
       or (later.score.flips == flips and later.score.tool_changes <= tool_changes))
 }
 
-// There's a stage for each set of bends, the first has the empty route, and each has its own
-// routes.
+// There's a stage for each set of bends, the first has the empty plan, and each has its own
+// plans.
 spec fn is_in_order(part: Part, stages: [Stage]) -> Bool {
   stages.size == 1 << part.bends.size
-    and (any route in stages[0].routes { route.steps.is_empty() })
+    and (any plan in stages[0].plans { plan.steps.is_empty() })
     and every made in 0..stages.size {
-      every route in stages[made].routes { bends_of(route.steps) == made }
+      every plan in stages[made].plans { bends_of(plan.steps) == made }
     }
 }
 
 spec fn only_adds_after(before: [Stage], after: [Stage], made: Int) -> Bool {
   after.size == before.size and every at in 0..after.size {
-    (at > made or after[at].routes == before[at].routes)
-      and every route in before[at].routes { after[at].routes.has(route) }
+    (at > made or after[at].plans == before[at].plans)
+      and every plan in before[at].plans { after[at].plans.has(plan) }
   }
 }
 
 spec fn is_taken(stages: [Stage], made: BendSet, step: Step) -> Bool {
   next = with_bend(made, step.bend)
-  made < next < stages.size and any later in stages[next].routes {
-    every route in stages[made].routes { continues_as_well(later, route, step) }
+  made < next < stages.size and any later in stages[next].plans {
+    every plan in stages[made].plans { continues_as_well(later, plan, step) }
   }
 }
 
 spec fn is_explored(part: Part, stages: [Stage], made: Int) -> Bool {
   0 <= made < min(stages.size, 256) and every step: Step {
-    if stages[made].routes.first() is some(first) and is_sound(part, first.steps, step) {
+    if stages[made].plans.first() is some(first) and is_sound(part, first.steps, step) {
       is_taken(stages, made, step)
     }
   }
 }
 
-spec fn is_matched(routes: [Route], start: List<Step>) -> Bool {
-  any route in routes {
-    route.steps.last() == start.last() and is_as_good(route.score, sequence.score(start))
+spec fn is_searched(part: Part, stages: [Stage]) -> Bool {
+  is_in_order(part, stages) and every made in 0..stages.size - 1 { is_explored(part, stages, made) }
+}
+
+spec fn is_matched(plans: [Plan], start: List<Step>) -> Bool {
+  any plan in plans {
+    plan.steps.last() == start.last() and is_as_good(plan.score, sequence.score(start))
   }
 }
 
@@ -77,13 +81,12 @@ proof fn score_grows(steps: List<Step>) {
 }
 
 proof fn start_is_matched(part: Part, stages: [Stage], rival: List<Step>, size: Int) {
-  require is_in_order(part, stages),
-    every made in 0..stages.size - 1 { is_explored(part, stages, made) }
+  require is_searched(part, stages)
   require 0 <= size <= rival.size,
     every at in 0..rival.size { is_sound(part, rival[..at], rival[at]) }
   decreases size
   claim bends_of(rival[..size]) < stages.size
-    and is_matched(stages[bends_of(rival[..size])].routes, rival[..size])
+    and is_matched(stages[bends_of(rival[..size])].plans, rival[..size])
 
   if size > 0 {
     start_is_matched(part, stages, rival, size - 1)
@@ -91,17 +94,16 @@ proof fn start_is_matched(part: Part, stages: [Stage], rival: List<Step>, size: 
     made = bends_of(start)
     prove not sequence.has_bend(made, step.bend)
     stays_in_the_part(part, made, step.bend)
-    judge.only_the_bends_matter(part, start, stages[made].routes[0].steps, step)
+    judge.only_the_bends_matter(part, start, stages[made].plans[0].steps, step)
     prove is_taken(stages, made, step)
     score_grows(rival[..size])
   }
 }
 
 proof fn finish_is_matched(part: Part, stages: [Stage], rival: List<Step>) {
-  require is_in_order(part, stages),
-    every made in 0..stages.size - 1 { is_explored(part, stages, made) }
+  require is_searched(part, stages)
   require judge.verdict(part, rival) is :formed
-  claim is_matched(stages[stages.size - 1].routes, rival)
+  claim is_matched(stages[stages.size - 1].plans, rival)
 
   start_is_matched(part, stages, rival, rival.size)
   prove every bend in 1..part.bends.size + 1 { sequence.has_bend(bends_of(rival), bend) } by {
@@ -118,9 +120,9 @@ proof fn is_full(set: BendSet, count: BendNumber) {
 
 // Why an exact search finds only clear sequences, and a longest one.
 
-spec fn has_clear_routes(part: Part, stages: [Stage]) -> Bool {
+spec fn has_clear_plans(part: Part, stages: [Stage]) -> Bool {
   every made in 0..stages.size {
-    every route in stages[made].routes { is_clear(part, route.steps) }
+    every plan in stages[made].plans { is_clear(part, plan.steps) }
   }
 }
 
@@ -128,7 +130,7 @@ proof fn stays_clear(part: Part, start: List<Step>, alike: List<Step>, step: Ste
   require is_clear(part, start), bends_of(start) == bends_of(alike), is_sound(part, alike, step)
   claim is_clear(part, start + [step])
 
-  // This is why the search may judge a step after just one of a stage's routes.
+  // This is why the search may judge a step after just one of a stage's plans.
   judge.only_the_bends_matter(part, alike, start, step)
 }
 
