@@ -49,6 +49,7 @@ pub fn Part.side_view(self) -> List<Point> {
     invariant points.size == at + 1
     invariant max(points[at].x.abs(), points[at].y.abs()) <= @flanges[..at].sum() * microns_per_mm
 
+    // No point is further out than the whole sheet is long.
     prove @flanges[..at].sum() + length <= @flanges.sum()
     points.push(points[at].toward(@direction(at), length * microns_per_mm))
   }

@@ -144,9 +144,6 @@ pub fn State.remove_member(edit self, edit tx: Tx, _member_id: Str) {
   keys = @entries.all().under(tx.user_id).keys()
   for at, key in keys {
     invariant every done in keys[..at] { @days_with_leavers.row(done.1) is not none }
-    invariant every day: Date {
-      (old @days_with_leavers).row(day) is none or @days_with_leavers.row(day) is not none
-    }
 
     @days_with_leavers.put(key.1, ())
   }
