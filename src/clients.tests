@@ -1,6 +1,6 @@
 // What the tests of the real server share. It runs on a simulated network, disk and clock, and each
 // test begins on Monday 2027-03-01, just after 09:00 UTC.
-import json { Json }
+import json
 import time
 import server/scenarios { Reply, TestClient, anonymous, as_user, wait }
 import ./main

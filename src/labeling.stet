@@ -30,7 +30,8 @@ const leader_start_gap = 3_000
 // The part of a leader that's nearest its target, and so may be close to a corner there.
 const leader_tip = 3_000
 
-// How far the way to a label has to get clear of the flanges that it starts from.
+// The way to a label begins on the sheet, and after this far has to be clear of its own flanges
+// too.
 const own_flange_reach = 4_000
 
 // How much further off anything else has to be, for a label to be plainly nearest to its own.
